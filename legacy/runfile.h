@@ -37,4 +37,27 @@ void run_empty_tray(run_writer *writer, uint8_t tray);
 void run_transfer(run_writer *writer, run_well from, run_well to, uint16_t microliters);
 void run_finish(run_writer *writer);
 
+/* What a well received from one source in one go. Additions that follow each other are summed if
+ * they differ only in volume. The two running totals place the portion in the history of both of
+ * its wells, so runs with the same portions leave the same mixture in every well. */
+typedef struct {
+  run_well to, from;
+  int64_t microliters;
+  int64_t source_had_received; /* All that was added to `from` before this was drawn. */
+  int64_t target_had_given;    /* All that was drawn from `to` before this was added. */
+} run_portion;
+
+typedef struct {
+  run_portion *portions; /* By tray, column and row of `to`, and then in order of arrival. */
+  size_t portion_count;
+  int64_t moves;         /* How many times the head drew liquid. */
+  int64_t tips;          /* How many tips it used. */
+  int64_t largest_draw;  /* The most that one tip held. */
+  int64_t carryovers;    /* How many times a tip drew after touching liquid from another well. */
+} run_tally;
+
+/* The reader. It follows a file as the robot would. On success it returns NULL, and the caller
+ * frees tally->portions. Otherwise it returns what's wrong, and sets *offset to where. */
+const char *run_read(const uint8_t *bytes, size_t size, run_tally *tally, size_t *offset);
+
 #endif

@@ -1,11 +1,12 @@
 // The C side of legacy.stet. It only converts between Stet's types and those of legacy/runfile.h.
 // files: legacy
-// cc: -Ilegacy legacy/crc32.c legacy/writer.c
+// cc: -Ilegacy legacy/crc32.c legacy/reader.c legacy/writer.c
 #include <stdlib.h>
 #include "runfile.h"
 #include "stet.h"
 
 static run_well to_run_well(Well well) { return (run_well){well.tray, well.row, well.column}; }
+static Well from_run_well(run_well well) { return (Well){well.tray, well.row, well.column}; }
 
 static Bytes legacy_write(Bytes empty_trays, TransferList transfers) {
   run_writer writer;
@@ -20,4 +21,32 @@ static Bytes legacy_write(Bytes empty_trays, TransferList transfers) {
   Bytes file = stet_bytes(writer.bytes, writer.size);
   free(writer.bytes);
   return file;
+}
+
+static StetOutcome legacy_read(Bytes file, StetOutcome ok(Tally result)) {
+  run_tally tally;
+  size_t offset;
+  const char *problem = run_read(file.data, file.size, &tally, &offset);
+  if (problem) return fail_with_BadFile((BadFile){.offset = offset, .problem = stet_string(problem)});
+
+  PortionList portions = {0};
+  for (size_t at = 0; at < tally.portion_count; at++) {
+    run_portion portion = tally.portions[at];
+    stet_push(&portions, (Portion){
+      .to = from_run_well(portion.to),
+      .from = from_run_well(portion.from),
+      .microliters = portion.microliters,
+      .source_had_received = portion.source_had_received,
+      .target_had_given = portion.target_had_given,
+    });
+  }
+  free(tally.portions);
+
+  return ok((Tally){
+    .portions = portions,
+    .moves = tally.moves,
+    .tips = tally.tips,
+    .largest_draw = tally.largest_draw,
+    .carryovers = tally.carryovers,
+  });
 }
