@@ -12,3 +12,98 @@ pub data Well { tray: Tray, row: Row, column: Column }
 
 // `line` is where the worklist asks for the transfer, so it says which of two is earlier.
 pub data Transfer { line: Int, from: Well, to: Well, microliters: Microliters } where from != to
+
+pub type Worklist {
+  // Any other tray is taken to start with a different sample in each well.
+  pub readonly empty_trays: List<Tray>,
+  pub readonly transfers: List<Transfer>,
+}
+  claim is_in_order(@transfers)
+
+pub spec fn is_in_order(transfers: [Transfer]) -> Bool {
+  every later in 0..transfers.size {
+    every earlier in 0..later { transfers[earlier].line <= transfers[later].line }
+  }
+}
+
+pub table Problem | message: LogLine {
+  bad_line        | "expected a transfer such as '1:A1 -> 2:B3 50', or 'empty' and a tray"
+  bad_tray        | "a tray is a number from 1 to 255"
+  bad_well        | "a well is a tray and a place from A1 to H12, such as 2:B3"
+  bad_volume      | "a volume is a whole number of microliters from 1 to 65535"
+  same_well       | "a well can't be transferred to itself"
+  late_empty      | "'empty' has to come before the first transfer"
+  too_little      | "the source starts empty, and doesn't hold that much by this line"
+}
+
+pub data BadLine { line: Int, problem: Problem }
+
+pub Well is Shown {
+  fn text(self) -> Text { "{@tray}:{Char('A' + @row)}{@column + 1}" }
+}
+
+fn parse_tray(word: Str) -> Tray {
+  number = word.parse_digits(10) else fail Problem.bad_tray
+  Tray.of(number) else fail Problem.bad_tray
+}
+
+fn parse_well(word: Str) -> Well {
+  (tray, some(place)) = word.cut(':') else fail Problem.bad_well
+  letter = place.upper_ascii().get(0) else fail Problem.bad_well
+  if letter is not 'A'..='H' { fail Problem.bad_well }
+  number = place.bytes[1..].parse_digits(10) else fail Problem.bad_well
+  if not (1 <= number <= 12) { fail Problem.bad_well }
+  Well { tray: parse_tray(tray), row: letter - 'A', column: u8(number - 1) }
+}
+
+fn parse_volume(word: Str) -> Microliters {
+  number = word.parse_digits(10) else fail Problem.bad_volume
+  Microliters.of(number) else fail Problem.bad_volume
+}
+
+type Entry = blank | empty(Tray) | transfer(Transfer)
+
+fn parse_entry(text: Str, line: Int) -> Entry {
+  match text.cut('#').0.words().list() {
+    [] => :blank
+    ["empty", tray] => :empty(parse_tray(tray))
+    [source, "->", target, volume] => {
+      (from, to) = (parse_well(source), parse_well(target))
+      if from == to { fail Problem.same_well }
+      :transfer(Transfer { line, from, to, microliters: parse_volume(volume) })
+    }
+    else => fail Problem.bad_line
+  }
+}
+
+// Only a well that starts empty has a known volume, so only it can be found to run dry.
+fn check_volumes(empty_trays: [Tray], transfers: [Transfer]) {
+  var gained = Map<Well, Int>()
+  for transfer in transfers {
+    edit left = gained.get_or_insert(transfer.from, 0)
+    left -= transfer.microliters
+    if left < 0 and empty_trays.has(transfer.from.tray) {
+      fail BadLine { line: transfer.line, problem: :too_little }
+    }
+
+    gained.get_or_insert(transfer.to, 0) += transfer.microliters
+  }
+}
+
+pub fn Worklist.parse(text: Str) -> Worklist {
+  var empty_trays = List<Tray>(), transfers = List<Transfer>()
+  for index, entry_text in text.trim_prefix("\u{feff}").lines() {
+    line = index + 1
+    entry = parse_entry(entry_text, line) catch problem { fail BadLine { line, problem } }
+    match entry {
+      :blank => {}
+      // Further down, it could be mistaken for a step that swaps the tray for an empty one.
+      :empty(_) if not transfers.is_empty() => fail BadLine { line, problem: :late_empty }
+      :empty(tray) => empty_trays.push_unique(tray)
+      :transfer(transfer) => transfers.push(transfer)
+    }
+  }
+
+  check_volumes(empty_trays, transfers)
+  Worklist { empty_trays, transfers }
+}

@@ -1,0 +1,48 @@
+test "a worklist has empty trays, transfers, comments and blank lines" {
+  worklist = Worklist.parse("\u{feff}empty 2\r\nempty 2\n\n# Buffer\n\t1:a01  -> 2:H12 50 # last")
+  from = Well { tray: 1, row: 0, column: 0 }
+  to = Well { tray: 2, row: 7, column: 11 }
+  expect worklist.empty_trays == [2]
+  expect worklist.transfers == [Transfer { line: 5, from, to, microliters: 50 }]
+}
+
+test "a transfer reads back as it was printed" (transfer: Transfer) {
+  text = "{transfer.from} -> {transfer.to} {transfer.microliters}"
+  expect Worklist.parse(text).transfers == [Transfer { ..transfer, line: 1 }]
+}
+
+fn refusal(text: Str) -> (Int, Problem)? {
+  _ = Worklist.parse(text) catch e { return (e.line, e.problem) }
+  none
+}
+
+test refusal {
+  ""                                  => none
+  "255:H12 -> 1:A1 65535"             => none
+  "1:A1 2:A1 5"                       => (1, :bad_line)
+  "1:A1 -> 2:A1 5 ul"                 => (1, :bad_line)
+  "\nempty"                           => (2, :bad_line)
+  "empty 0"                           => (1, :bad_tray)
+  "256:A1 -> 2:A1 5"                  => (1, :bad_tray)
+  "A1 -> 2:A1 5"                      => (1, :bad_well)
+  "1: -> 2:A1 5"                      => (1, :bad_well)
+  "1:A -> 2:A1 5"                     => (1, :bad_well)
+  "1:I1 -> 2:A1 5"                    => (1, :bad_well)
+  "1:É1 -> 2:A1 5"                    => (1, :bad_well)
+  "1:A0 -> 2:A1 5"                    => (1, :bad_well)
+  "1:A1 -> 2:A13 5"                   => (1, :bad_well)
+  "1:A1 -> 2:A1 0"                    => (1, :bad_volume)
+  "1:A1 -> 2:A1 -5"                   => (1, :bad_volume)
+  "1:A1 -> 2:A1 2.5"                  => (1, :bad_volume)
+  "1:A1 -> 2:A1 65536"                => (1, :bad_volume)
+  "1:A1 -> 2:A1 99999999999999999999" => (1, :bad_volume)
+  "1:A1 -> 1:a01 5"                   => (1, :same_well)
+  "1:A1 -> 2:A1 5\nempty 3"           => (2, :late_empty)
+}
+
+test "a well that starts empty can give only what it has received so far" {
+  start = "empty 2\n1:A1 -> 2:A1 50\n2:A1 -> 3:A1 30\n"
+  expect refusal(start + "2:A1 -> 3:A2 20") is none
+  expect refusal(start + "2:A1 -> 3:A2 21\n1:A1 -> 2:A1 50") == (4, :too_little)
+  expect refusal(start + "2:B1 -> 3:A2 1") == (4, :too_little)
+}
