@@ -26,6 +26,14 @@ pub spec fn is_in_order(transfers: [Transfer]) -> Bool {
   }
 }
 
+// The microliters that one well receives from another, for the lines up to `last_line`.
+pub spec fn delivered(transfers: [Transfer], from: Well, to: Well, last_line: Int) -> Int {
+  transfers.sum(transfer => {
+    is_counted = transfer.from == from and transfer.to == to and transfer.line <= last_line
+    if is_counted { transfer.microliters } else { 0 }
+  })
+}
+
 pub table Problem | message: LogLine {
   bad_line        | "expected a transfer such as '1:A1 -> 2:B3 50', or 'empty' and a tray"
   bad_tray        | "a tray is a number from 1 to 255"
