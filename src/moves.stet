@@ -1,0 +1,139 @@
+// Combines transfers into moves of the eight-tip head, without making any of them out of turn.
+import ./worklist { Column, Microliters, Transfer, Tray, Well, delivered, is_in_order }
+
+// What a transfer asks of the head, apart from which tip to use. The head is rigid and has one
+// plunger, so only transfers with the same route can be made together.
+pub data Route {
+  from: (Tray, Column),
+  to: (Tray, Column),
+  rows_down: Int,
+  microliters: Microliters,
+}
+
+fn route_of(transfer: Transfer) -> Route {
+  Route {
+    from: (transfer.from.tray, transfer.from.column),
+    to: (transfer.to.tray, transfer.to.column),
+    rows_down: Int(transfer.to.row) - Int(transfer.from.row),
+    microliters: transfer.microliters,
+  }
+}
+
+// One draw and one dispense. Each transfer is made by the tip that's over its source's row.
+pub type Move { pub readonly transfers: List<Transfer> }
+  claim @transfers.size > 0
+  claim every later in 0..@transfers.size {
+    every earlier in 0..later { fit_the_head(@transfers[earlier], @transfers[later]) }
+  }
+
+spec fn fit_the_head(a: Transfer, b: Transfer) -> Bool {
+  a.microliters == b.microliters
+    and a.from.tray == b.from.tray
+    and a.from.column == b.from.column
+    and a.from.row != b.from.row
+    and a.to.tray == b.to.tray
+    and a.to.column == b.to.column
+    and a.to.row - b.to.row == a.from.row - b.from.row
+}
+
+// The microliters that one well receives from another, for the lines up to `last_line`.
+pub spec fn moved(moves: [Move], from: Well, to: Well, last_line: Int) -> Int {
+  moves.sum(move => delivered(move.transfers, from, to, last_line))
+}
+
+// No well is drawn from until each addition that was listed earlier is over.
+pub spec fn draws_wait(moves: [Move]) -> Bool {
+  every a in 0..moves.size, b in 0..moves.size {
+    every addition in moves[a].transfers, draw in moves[b].transfers {
+      if addition.to == draw.from and addition.line < draw.line { a < b }
+    }
+  }
+}
+
+// No well is added to until each draw and addition that was listed earlier is over.
+pub spec fn additions_wait(moves: [Move]) -> Bool {
+  every a in 0..moves.size, b in 0..moves.size {
+    every other in moves[a].transfers, addition in moves[b].transfers {
+      is_same_well = other.from == addition.to or other.to == addition.to
+      if is_same_well and other.line < addition.line { a < b }
+    }
+  }
+}
+
+type Schedule {
+  moves: List<Move> = [],
+  positions: Map<Route, List<Size>> = Map(),  // of each route's moves, in rising order
+  added_until: Map<Well, Size> = Map(),  // how many moves it takes to finish a well's additions
+  drawn_until: Map<Well, Size> = Map(),  // and its draws
+}
+  claim every route, positions in @positions {
+    every at in positions {
+      at < @moves.size and every transfer in @moves[at].transfers { route_of(transfer) == route }
+    }
+  }
+  claim every _, count in @added_until { count <= @moves.size }
+  claim every _, count in @drawn_until { count <= @moves.size }
+  claim every at, move in @moves {
+    every transfer in move.transfers {
+      at < until(@added_until, transfer.to) and at < until(@drawn_until, transfer.from)
+    }
+  }
+  claim draws_wait(@moves), additions_wait(@moves)
+
+fn until(counts: Map<Well, Size>, well: Well) -> Size { counts.get(well) else 0 }
+
+// Returns the position of the first move that the transfer can join, if there is one. That move's
+// tip for it is free: a transfer using that tip would add to the same well, and so come earlier.
+fn Schedule.move_to_join(self, transfer: Transfer) -> Size? {
+  source_ready = until(@added_until, transfer.from)
+  target_ready = max(until(@added_until, transfer.to), until(@drawn_until, transfer.to))
+  positions = try @positions.get(route_of(transfer))
+  positions.get(positions.partition_point(at => at < max(source_ready, target_ready)))
+}
+
+fn Schedule.add(edit self, transfer: Transfer) {
+  proved require every move in @moves {
+    every placed in move.transfers { placed.line <= transfer.line }
+  }
+
+  claim every move in @moves {
+    every placed in move.transfers {
+      placed == transfer or any before in old @moves { before.transfers.has(placed) }
+    }
+  }
+
+  claim every from: Well, to: Well, line: Int {
+    moved(@moves, from, to, line)
+      == moved(old @moves, from, to, line) + delivered([transfer], from, to, line)
+  }
+
+  at = @move_to_join(transfer) else @moves.size
+  if at < @moves.size {
+    @moves[at].transfers.push(transfer)
+  } else {
+    @moves.push(Move { transfers: [transfer] })
+    @positions.get_or_insert(route_of(transfer), []).push(at)
+  }
+
+  @added_until[transfer.to] = at + 1
+
+  // Draws from one well may pass each other, so this needn't be its last.
+  @drawn_until[transfer.from] = max(until(@drawn_until, transfer.from), at + 1)
+}
+
+// Each transfer joins the first move that it safely can, or else starts a new one at the end.
+pub fn combine(transfers: [Transfer]) -> List<Move> {
+  proved require is_in_order(transfers)
+  claim draws_wait(result), additions_wait(result)
+  claim every move in result {
+    every placed in move.transfers { transfers.has(placed) }
+  }
+
+  claim every from: Well, to: Well, line: Int {
+    moved(result, from, to, line) == delivered(transfers, from, to, line)
+  }
+
+  var schedule = Schedule {}
+  for transfer in transfers { schedule.add(transfer) }
+  schedule.moves
+}

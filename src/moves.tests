@@ -1,0 +1,60 @@
+import ./worklist { Worklist }
+
+// Returns the lines that each move makes, for lines that are separated by commas.
+fn grouped(lines: Str) -> List<List<Int>> {
+  moves = combine(Worklist.parse(lines.replace(",", "\n")).transfers)
+  moves.map(move => move.transfers.map(transfer => transfer.line))
+}
+
+test "a whole tray takes twelve moves, even if it's listed by rows" {
+  var lines = ""
+  for row in "ABCDEFGH".chars {
+    for column in 1..=12 { lines.add("1:{row}{column} -> 2:{row}{column} 50,") }
+  }
+
+  expect grouped(lines).map(move => move.size) == List.filled(12, Size(8))
+}
+
+test "transfers can share a move across a gap, in any order, and into other rows" {
+  expect grouped("1:F1 -> 2:H3 5, 1:A1 -> 2:C3 5, 1:B1 -> 2:D3 5") == [[1, 2, 3]]
+  expect grouped("1:B1 -> 1:A1 5, 1:D1 -> 1:C1 5") == [[1, 2]]
+}
+
+test "transfers that don't line up get a move each" {
+  second = each(
+    "3:B1 -> 2:B1 5",
+    "1:B2 -> 2:B1 5",
+    "1:B1 -> 3:B1 5",
+    "1:B1 -> 2:B2 5",
+    "1:B1 -> 2:C1 5",
+    "1:B1 -> 2:B1 6",
+    "1:A1 -> 2:A1 5",
+  )
+
+  expect grouped("1:A1 -> 2:A1 5, {second}") == [[1], [2]]
+}
+
+test "a draw doesn't pass an addition to its well" {
+  expect grouped("1:A1 -> 2:A1 5, 3:A1 -> 1:B1 9, 1:B1 -> 2:B1 5") == [[1], [2], [3]]
+}
+
+test "an addition doesn't pass a draw from its well, or another addition" {
+  expect grouped("1:A1 -> 2:A1 5, 2:B1 -> 3:A1 9, 1:B1 -> 2:B1 5") == [[1], [2], [3]]
+  expect grouped("1:A1 -> 2:A1 5, 3:A1 -> 2:B1 9, 1:B1 -> 2:B1 5") == [[1], [2], [3]]
+}
+
+test "a draw may pass another draw, and an addition then waits for both" {
+  start = "1:A1 -> 2:A1 5, 3:A1 -> 1:A1 7, 1:B1 -> 4:A1 9, 1:B1 -> 2:B1 5"
+  expect grouped(start) == [[1, 4], [2], [3]]
+  expect grouped("{start}, 3:B1 -> 1:B1 7") == [[1, 4], [2], [3], [5]]
+}
+
+test "a dilution down a column isn't combined, though it lines up" {
+  expect grouped("1:A1 -> 1:B1 5, 1:B1 -> 1:C1 5") == [[1], [2]]
+  expect grouped("1:B1 -> 1:C1 5, 1:A1 -> 1:B1 5") == [[1], [2]]
+}
+
+test "dilutions along rows are combined a step at a time" {
+  expect grouped("1:A1 -> 1:A2 5, 1:A2 -> 1:A3 5, 1:B1 -> 1:B2 5, 1:B2 -> 1:B3 5")
+    == [[1, 3], [2, 4]]
+}
