@@ -1,0 +1,130 @@
+// Decides when the tips have to change. A tip touches its source, and also whatever is in the well
+// that it dispenses into.
+import ./moves { Move }
+import ./worklist { Transfer, Tray, Well }
+
+// After these moves, the transfer's target has never held anything but liquid from its source.
+spec fn is_unmixed(transfer: Transfer, done: [Move], empty_trays: [Tray]) -> Bool {
+  empty_trays.has(transfer.to.tray) and every move in done {
+    every other in move.transfers {
+      if other.to == transfer.to { other.from == transfer.from }
+    }
+  }
+}
+
+// Before a tip enters a source, it has touched only that well, and liquid that came from it alone.
+pub spec fn has_no_carryover(moves: [Move], changes: [Bool], empty_trays: [Tray]) -> Bool {
+  changes.size == moves.size and every later in 0..moves.size {
+    every earlier in 0..later {
+      if every at in earlier + 1..=later { not changes[at] } {
+        every first in moves[earlier].transfers, second in moves[later].transfers {
+          is_same_tip = first.from.row == second.from.row
+          if is_same_tip {
+            first.from == second.from and is_unmixed(first, moves[..earlier + 1], empty_trays)
+          }
+        }
+      }
+    }
+  }
+}
+
+fn draws_from(move: Move, well: Well) -> Bool {
+  move.transfers.any(transfer => transfer.from == well)
+}
+
+// All mounted tips go down together, so a move can't leave one of them idle.
+fn have_same_sources(a: Move, b: Move) -> Bool {
+  a.transfers.all(transfer => draws_from(b, transfer.from))
+    and b.transfers.all(transfer => draws_from(a, transfer.from))
+}
+
+// The tips go back to the same sources, having touched nothing else in the move before.
+spec fn may_keep_tips(moves: [Move], at: Int, empty_trays: [Tray]) -> Bool {
+  0 < at < moves.size
+    and have_same_sources(moves[at - 1], moves[at])
+    and every transfer in moves[at - 1].transfers { is_unmixed(transfer, moves[..at], empty_trays) }
+}
+
+// Where the liquid that was added to a well came from.
+type Origin = only(Well) | several
+
+// The well has received nothing, or only liquid from this source.
+spec fn is_only_from(origins: Map<Well, Origin>, well: Well, source: Well) -> Bool {
+  not origins.has(well) or origins[well] == :only(source)
+}
+
+fn record(edit origins: Map<Well, Origin>, transfers: [Transfer]) {
+  claim every transfer in transfers { origins.has(transfer.to) }
+  claim every well: Well, source: Well {
+    is_only_from(origins, well, source)
+      == (is_only_from(old origins, well, source) and every transfer in transfers {
+        if transfer.to == well { transfer.from == source }
+      })
+  }
+
+  for at, transfer in transfers {
+    invariant every well: Well, source: Well {
+      is_only_from(origins, well, source)
+        == (is_only_from(old origins, well, source) and every done in transfers[..at] {
+          if done.to == well { done.from == source }
+        })
+    }
+
+    edit origin = origins.get_or_insert(transfer.to, :only(transfer.from))
+    if origin != :only(transfer.from) { origin = :several }
+  }
+}
+
+// Says for each move whether it needs new tips.
+pub fn changes(moves: [Move], empty_trays: [Tray]) -> List<Bool> {
+  claim has_no_carryover(moves, result, empty_trays)
+  claim every at in 0..moves.size { result[at] != may_keep_tips(moves, at, empty_trays) }
+
+  var needs_change = List<Bool>(), origins = Map<Well, Origin>(), are_clean = false
+  for at, move in moves {
+    invariant every well: Well, source: Well {
+      is_only_from(origins, well, source) == every done in moves[..at] {
+        every transfer in done.transfers {
+          if transfer.to == well { transfer.from == source }
+        }
+      }
+    }
+
+    invariant are_clean
+      == (at > 0 and every transfer in moves[at - 1].transfers {
+        is_unmixed(transfer, moves[..at], empty_trays)
+      })
+
+    invariant needs_change.size == at
+    invariant every done in 0..at {
+      needs_change[done] != may_keep_tips(moves, done, empty_trays)
+    }
+
+    needs_change.push(not (are_clean and have_same_sources(moves[at - 1], move)))
+    record(edit origins, move.transfers)
+    are_clean = move.transfers.all(transfer => {
+      empty_trays.has(transfer.to.tray) and origins[transfer.to] == :only(transfer.from)
+    })
+  }
+
+  prove every later in 0..moves.size, earlier in 0..later {
+    if every at in earlier + 1..=later { not needs_change[at] } {
+      every transfer in moves[later].transfers { draws_from(moves[earlier], transfer.from) }
+    }
+  } by {
+    sources_last(moves, needs_change, earlier, later)
+  }
+
+  needs_change
+}
+
+// For as long as the tips are kept, they draw from the wells that they began with.
+proof fn sources_last(moves: [Move], changes: [Bool], earlier: Int, later: Int) {
+  require 0 <= earlier <= later < moves.size == changes.size
+  require every at in 1..moves.size { changes[at] or have_same_sources(moves[at - 1], moves[at]) }
+  claim if every at in earlier + 1..=later { not changes[at] } {
+    every transfer in moves[later].transfers { draws_from(moves[earlier], transfer.from) }
+  }
+
+  if earlier < later { sources_last(moves, changes, earlier, later - 1) }
+}

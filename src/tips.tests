@@ -1,0 +1,40 @@
+import ./moves { combine }
+import ./worklist { Worklist }
+
+// Takes lines that are separated by commas.
+fn changes_for(lines: Str) -> List<Bool> {
+  worklist = Worklist.parse(lines.replace(",", "\n"))
+  changes(combine(worklist.transfers), worklist.empty_trays)
+}
+
+test "one tip fills an empty tray from one source" {
+  expect changes_for("empty 2, 1:A1 -> 2:A1 5, 1:A1 -> 2:A1 9, 1:A1 -> 2:C7 5")
+    == [true, false, false]
+}
+
+test "another source needs another tip" {
+  expect changes_for("empty 2, 1:A1 -> 2:A1 5, 1:A2 -> 2:A2 5") == [true, true]
+}
+
+test "a tip isn't reused after a well that started with a sample" {
+  expect changes_for("empty 3, 1:A1 -> 2:A1 5, 1:A1 -> 3:A1 5, 1:A1 -> 3:A2 5")
+    == [true, true, false]
+}
+
+test "a tip isn't reused after a well that has held another source's liquid" {
+  expect changes_for("empty 2, 1:A2 -> 2:A1 5, 1:A1 -> 2:A1 5, 1:A1 -> 2:A2 5")
+    == [true, true, true]
+  expect changes_for("empty 2, 1:A2 -> 2:A1 5, 2:A1 -> 3:A1 5, 1:A1 -> 2:A1 5, 1:A1 -> 2:A2 5")
+    == [true, true, true, true]
+}
+
+test "all of the tips change if one of them has to" {
+  two_moves = "1:A1 -> 2:A1 5, 1:B1 -> 2:B1 5, 1:A1 -> 2:A2 5, 1:B1 -> 2:B2 5"
+  expect changes_for("empty 2, {two_moves}") == [true, false]
+  expect changes_for("empty 2, 3:A1 -> 2:B1 5, {two_moves}") == [true, true, true]
+}
+
+test "the tips change if a move needs more or fewer of them" {
+  expect changes_for("empty 2, 1:A1 -> 2:A1 5, 1:A1 -> 2:A2 5, 1:B1 -> 2:B2 5, 1:A1 -> 2:A3 5")
+    == [true, true, true]
+}
