@@ -1,0 +1,62 @@
+// Puts a new run file and the old writer's through the old reader, and refuses any difference.
+import ./legacy { Legacy, Portion, Tally }
+import ./volumes { tip_capacity }
+import ./worklist { Well, Worklist }
+
+pub data Version { tally: Tally, byte_count: Size }
+
+pub type Comparison { pub readonly older: Version, pub readonly newer: Version }
+  claim @newer.tally.portions == @older.tally.portions
+  claim @newer.tally.carryovers == 0
+  claim @newer.tally.largest_draw <= tip_capacity
+
+// Each of these is a bug in one of the writers, or in the reader.
+pub type Mismatch =
+  | unreadable(writer: Text, legacy.BadFile)
+  | differs(Well)
+  | carryover
+  | overfilled
+
+pub Mismatch is Shown {
+  fn text(self) -> Text {
+    match self {
+      :unreadable(writer, bad) => "the {writer} file is refused at byte {bad.offset}: {bad.problem}"
+      :differs(well) => "the two writers don't fill {well} in the same way"
+      :carryover => "a used tip enters another source"
+      :overfilled => "a tip draws more than it can hold"
+    }
+  }
+}
+
+fn read_version(writer: Str, file: [u8]) -> Version {
+  tally = Legacy.read(file) catch e { fail Mismatch.unreadable(writer, e) }
+  Version { tally, byte_count: file.size }
+}
+
+fn portions_of(portions: [Portion], well: Well) -> List<Portion> {
+  portions.filter(portion => portion.to == well)
+}
+
+// The lists have to differ. Both are sorted by well, so where they first part, one of the two
+// wells there is filled differently.
+fn differing_well(older: [Portion], newer: [Portion]) -> Well {
+  var at = 0
+  while at < older.size and older.get(at) == newer.get(at) { at += 1 }
+  if older.get(at) is some(portion) {
+    if portions_of(older, portion.to) != portions_of(newer, portion.to) { return portion.to }
+  }
+
+  newer[at].to
+}
+
+pub fn compare(worklist: Worklist, new_file: [u8]) -> Comparison {
+  older = read_version("old", Legacy.write(worklist.empty_trays, worklist.transfers))
+  newer = read_version("new", new_file)
+  if newer.tally.portions != older.tally.portions {
+    fail Mismatch.differs(differing_well(older.tally.portions, newer.tally.portions))
+  }
+
+  if newer.tally.carryovers != 0 { fail Mismatch.carryover }
+  if newer.tally.largest_draw > tip_capacity { fail Mismatch.overfilled }
+  Comparison { older, newer }
+}

@@ -1,0 +1,61 @@
+import crc
+import ./plan { Plan }
+import ./run_file
+
+fn parsed(lines: Str) -> Worklist { Worklist.parse(lines.replace(",", "\n")) }
+
+fn verdict(lines: Str, new_file: [u8]) -> Text {
+  _ = compare(parsed(lines), new_file) catch e { return "{e}" }
+  "same"
+}
+
+// Stands in for a faulty new writer, by writing the file from other lines.
+fn verdict_on_lines(lines: Str, written: Str) -> Text {
+  verdict(lines, run_file.encode(Plan(parsed(written))))
+}
+
+test "a combined and split run agrees with the old writer's" {
+  worklist = parsed("empty 2, 1:A1 -> 2:A1 500, 1:B1 -> 2:B1 500")
+  comparison = compare(worklist, run_file.encode(Plan(worklist)))
+  expect comparison.older.tally.moves == 2 and comparison.older.tally.largest_draw == 500
+  expect comparison.newer.tally.moves == 3 and comparison.newer.tally.largest_draw == 167
+}
+
+test "a wrong, missing or extra transfer is found, and its well is named" {
+  (written, well) = each(
+    ("1:A1 -> 2:B1 6, 1:A1 -> 2:D1 5", "2:B1"),
+    ("1:A1 -> 2:B1 5, 1:A2 -> 2:D1 5", "2:D1"),
+    ("1:A1 -> 2:D1 5", "2:B1"),
+    ("1:A1 -> 2:B1 5", "2:D1"),
+    ("1:A1 -> 2:B1 5, 1:A1 -> 2:D1 5, 1:A1 -> 2:C1 5", "2:C1"),
+    ("1:A1 -> 2:B1 5, 1:A1 -> 2:D1 5, 1:A1 -> 2:E1 5", "2:E1"),
+  )
+
+  expect verdict_on_lines("1:A1 -> 2:B1 5, 1:A1 -> 2:D1 5", written)
+    == "the two writers don't fill {well} in the same way"
+}
+
+test "a transfer that's made out of turn is found, though the totals are the same" {
+  (first, second) = each(
+    ("1:A1 -> 2:A1 5", "2:A1 -> 3:A1 5"),
+    ("2:A1 -> 3:A1 5", "1:A1 -> 2:A1 5"),
+    ("1:A1 -> 2:A1 5", "3:A1 -> 2:A1 5"),
+  )
+
+  expect verdict_on_lines("{first}, {second}", "{second}, {first}")
+    == "the two writers don't fill 2:A1 in the same way"
+}
+
+test "a tip that's kept for another source is found" {
+  var file = concat(["PRF1", [2, 1, 3, 1, 0, 5, 0, 4, 2, 0, 3, 3, 0, 5, 0, 4, 4, 0, 5, 0]])
+  file.put_le32(crc.crc32(0, file))
+  expect verdict("1:A1 -> 2:A1 5, 3:A1 -> 4:A1 5", file) == "a used tip enters another source"
+}
+
+test "a volume that wasn't split is found" {
+  lines = "1:A1 -> 2:A1 201"
+  expect verdict(lines, Legacy.write([], parsed(lines).transfers))
+    == "a tip draws more than it can hold"
+}
+
+expect verdict("", "PRF1") == "the new file is refused at byte 0: it isn't a run file"
