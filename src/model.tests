@@ -1,0 +1,150 @@
+// A slow model of real liquid, written from SPEC.md. It knows nothing of routes or portions: it
+// mixes what's in each well, and keeps the set of samples that each well and tip has touched.
+import random
+import ./comparison { compare }
+import ./plan { Plan }
+import ./run_file
+import ./worklist { Worklist }
+
+data Place { tray: Int, row: Int, column: Int }
+
+data Liquid {
+  volume: Int = 0,
+  amounts: Map<Place, F64> = Map(),  // of each starting sample, which is named for its well
+  touched: Set<Place> = Set(),       // the samples that have ever been here
+}
+
+data Bench {
+  empty_trays: List<Int> = [],
+  wells: Map<Place, Liquid> = Map(),
+  received: Map<(Place, Place), Int> = Map(),
+}
+
+fn Bench.liquid(self, place: Place) -> Liquid {
+  if @wells.get(place) is some(liquid) { return liquid }
+  if @empty_trays.has(place.tray) { return Liquid {} }
+  Liquid { volume: 100_000, amounts: Map.of_pairs([(place, 100_000.0)]), touched: Set.of([place]) }
+}
+
+fn Bench.draw(edit self, place: Place, volume: Int) -> Liquid {
+  var well = @liquid(place), drawn = Liquid { volume, touched: well.touched }
+  expect volume <= well.volume
+  for sample, amount in copy well.amounts {
+    drawn.amounts[sample] = amount * F64(volume) / F64(well.volume)
+    well.amounts[sample] = amount - drawn.amounts[sample]
+  }
+
+  well.volume -= volume
+  @wells[place] = well
+  drawn
+}
+
+fn Bench.pour(edit self, from: Place, to: Place, liquid: Liquid) {
+  var well = @liquid(to)
+  well.volume += liquid.volume
+  for sample, amount in liquid.amounts { well.amounts.get_or_insert(sample, 0.0) += amount }
+  well.touched.add_all(liquid.touched)
+  @wells[to] = well
+  @received.get_or_insert((from, to), 0) += liquid.volume
+}
+
+data Tip { offset: Int, source: Place? = none, liquid: Liquid = Liquid {} }
+
+fn place_under(tip: Tip, step: [u8]) -> Place {
+  Place { tray: step[1], row: Int(step[2] / 16) + tip.offset, column: step[2] % 16 }
+}
+
+// Runs a file as the robot would, and expects each tip to be fit for the source that it enters.
+fn bench_after(file: [u8]) -> Bench {
+  var bench = Bench {}, tips = List<Tip>(), at = 4
+  while file[at] != 0 {
+    step = file[at..]
+    match step[0] {
+      1 => bench.empty_trays.push(step[1])
+      2 => {
+        numbers = [0, 1, 2, 3, 4, 5, 6, 7].filter(number => ((step[1] >> number) & 1) == 1)
+        tips = numbers.map(number => Tip { offset: number - numbers[0] })
+      }
+      3 => for edit tip in tips {
+        source = place_under(tip, step)
+        volume = Int(step[3]) + 256 * Int(step[4])
+        expect volume <= 200
+        expect tip.source is none or tip.source == source
+        expect bench.liquid(source).touched.has_all(tip.liquid.touched)
+        tip.source = source
+        tip.liquid = bench.draw(source, volume)
+      }
+      4 => for edit tip in tips {
+        target = place_under(tip, step)
+        bench.pour(tip.source else panic("a tip draws first"), target, tip.liquid)
+        tip.liquid.touched.add_all(bench.liquid(target).touched)
+      }
+      else => tips.clear()
+    }
+
+    at += [1, 2, 2, 5, 3, 1][step[0]]
+  }
+
+  bench
+}
+
+data Request { from: Place, to: Place, volume: Int }
+
+// Makes runs of transfers that line up, in so few columns that they often depend on each other.
+fn random_requests(edit rng: random.Rng) -> List<Request> {
+  var requests = List<Request>()
+  for _ in 0..rng.below(14) {
+    (from_tray, from_column) = (1 + rng.below(3), rng.below(2))
+    (to_tray, to_column) = (1 + rng.below(3), [0, 1, 11][rng.below(3)])
+    rows_down = [0, 0, 0, 1, -1, 7][rng.below(6)]
+    volume = [1, 50, 50, 150, 200, 201, 300, 601][rng.below(8)]
+    rows = [255, 3, 1, rng.below(256)][rng.below(4)]
+    for row in 0..8 {
+      from = Place { tray: from_tray, row, column: from_column }
+      to = Place { tray: to_tray, row: row + rows_down, column: to_column }
+      if ((rows >> row) & 1) == 1 and 0 <= to.row < 8 and from != to {
+        requests.push(Request { from, to, volume })
+      }
+    }
+  }
+
+  if rng.below(2) == 0 { rng.shuffle(edit requests) }
+  requests
+}
+
+fn Place.name(self) -> Text { "{@tray}:{Char(u8(65 + @row))}{@column + 1}" }
+
+test "a run file leaves what making each transfer by hand would" (seed: u64) {
+  var rng = random.new(seed)
+  var expected = Bench { empty_trays: [2, 3].filter(_ => rng.below(4) > 0) }
+  var text = expected.empty_trays.map(tray => "empty {tray}\n").join("")
+  for request in random_requests(edit rng) {
+    // A worklist that draws more than a well holds is refused, which worklist.tests covers.
+    if request.volume > expected.liquid(request.from).volume { continue }
+    drawn = expected.draw(request.from, request.volume)
+    expected.pour(request.from, request.to, drawn)
+    text.add("{request.from.name()} -> {request.to.name()} {request.volume}\n")
+  }
+
+  worklist = Worklist.parse(text)
+  file = run_file.encode(Plan(worklist))
+  actual = bench_after(file)
+  expect actual.received == expected.received
+  for place, wanted in expected.wells {
+    found = actual.liquid(place)
+    expect found.volume == wanted.volume and found.touched == wanted.touched
+    for sample, amount in wanted.amounts {
+      // This only allows for rounding in the model's floats.
+      expect (found.amounts[sample] - amount).abs() < 1e-6
+    }
+  }
+
+  // The old reader has to agree with the model, and so accept the file.
+  var tallied = Map<(Text, Text), Int>()
+  for portion in compare(worklist, file).newer.tally.portions {
+    tallied.get_or_insert(("{portion.from}", "{portion.to}"), 0) += portion.microliters
+  }
+
+  expect tallied
+    == Map.of_pairs(expected.received.map(((from, to), total) => ((from.name(), to.name()), total)))
+}
