@@ -1,4 +1,4 @@
-// pipette WORKLIST RUN_FILE
+// pipette [--wells] WORKLIST RUN_FILE
 //
 // Writes a liquid handler's run file, once the old reader has found that it does what the old
 // writer's would.
@@ -19,6 +19,7 @@ claim never uses files except [io.is_same_file, io.read_text, io.save]
 data Options {
   worklist: cli.File,  // has a transfer on each line, such as 1:A1 -> 2:B3 50
   run_file: cli.File,  // where to save the robot's steps
+  wells: Bool,         // also list what each well receives from each source
 }
 
 Options is cli.Cli { worklist as "WORKLIST", run_file as "RUN_FILE" }
@@ -57,7 +58,8 @@ fn run(options: Options) {
     fail Failure { cause: :lost_output, message: "{e}" }
   }
 
-  io.write_stdout(report.summary(comparison)) catch e {
+  listing = if options.wells { report.by_well(comparison) + "\n" } else { "" }
+  io.write_stdout(listing + report.summary(comparison)) catch e {
     fail Failure {
       cause: :lost_output,
       message: "the run file was saved, but the report was lost: {e}",

@@ -32,6 +32,24 @@ test "it saves the new writer's file, and prints the comparison" with scenarios 
   })
 }
 
+test "--wells lists the total for each well and source" with scenarios {
+  with_tool(() => {
+    write_file("mix", "1:B1 -> 2:H12 5\n1:A1 -> 2:A1 300\n3:A1 -> 2:A1 7\n1:A1 -> 2:A1 1\n")
+    expect run_command("--wells mix run").stdout == """
+      well   source  old µl  new µl
+      2:A1   1:A1       301     301
+      2:A1   3:A1         7       7
+      2:H12  1:B1         5       5
+
+      writer  moves  tips  largest draw  bytes
+      old         4     4        300 µl     53
+      new         5     5        150 µl     64
+      Both writers fill 2 wells in the same way.
+
+      """
+  })
+}
+
 test "a run that's refused leaves both files as they were" with scenarios {
   with_tool(() => {
     write_file("bad", "1:A1 -> 2:A1 5\n1:A1 -> 1:A1 5\n")

@@ -1,6 +1,8 @@
 // Shows what the old reader found in the two files.
 import unicode
 import ./comparison { Comparison, Version }
+import ./legacy { Tally }
+import ./worklist { Well }
 
 fn figures(writer: Str, version: Version) -> List<Text> {
   tally = version.tally
@@ -17,4 +19,24 @@ pub fn summary(comparison: Comparison) -> Text {
   wells = Set.of(comparison.newer.tally.portions.map(portion => portion.to))
   unicode.format_table(rows, [:left, :right, :right, :right, :right])
     + "Both writers fill {wells.size.with_noun("well", "wells")} in the same way.\n"
+}
+
+// The microliters for each well and source, in the reader's order.
+fn totals(tally: Tally) -> Map<(Well, Well), Int> {
+  var received = Map<(Well, Well), Int>()
+  for portion in tally.portions {
+    received.get_or_insert((portion.to, portion.from), 0) += portion.microliters
+  }
+
+  received
+}
+
+pub fn by_well(comparison: Comparison) -> Text {
+  newer = totals(comparison.newer.tally)
+  var rows: List<List<Text>> = [["well", "source", "old µl", "new µl"]]
+  for (well, source), microliters in totals(comparison.older.tally) {
+    rows.push(["{well}", "{source}", "{microliters}", "{newer[(well, source)]}"])
+  }
+
+  unicode.format_table(rows, [:left, :left, :right, :right])
 }
