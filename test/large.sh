@@ -1,0 +1,36 @@
+#!/bin/sh
+# Runs the built program, $PROGRAM, on worklists that are far longer than a real one.
+set -eu
+
+# Checks a writer's moves and tips in the report.
+expect_figures() {
+  found=$(awk -v writer="$1" '$1 == writer { print $2, $3 }' out)
+  test "$found" = "$2 $3" || { echo "$1: expected $2 $3, but got $found"; exit 1; }
+}
+
+# Copies each tray to the next, row by row, and goes through all 255 trays 40 times.
+awk 'BEGIN {
+  for (pass = 0; pass < 40; pass++) for (tray = 1; tray < 255; tray++)
+    for (row = 65; row < 73; row++) for (column = 1; column <= 12; column++)
+      printf "%d:%c%d -> %d:%c%d 50\n", tray, row, column, tray + 1, row, column
+}' > list
+"$PROGRAM" --wells list run > out
+expect_figures old 975360 975360
+expect_figures new 121920 975360
+grep -Eqx '255:H12 +254:H12 +2000 +2000' out
+
+# Fills 30 empty trays with the largest volume, from one column. Eight tips do it all.
+awk 'BEGIN {
+  for (tray = 2; tray < 32; tray++) print "empty", tray
+  for (tray = 2; tray < 32; tray++)
+    for (row = 65; row < 73; row++) for (column = 1; column <= 12; column++)
+      printf "1:%c1 -> %d:%c%d 65535\n", row, tray, row, column
+}' > list
+"$PROGRAM" list run > out
+expect_figures old 2880 2880
+expect_figures new 118080 8
+
+# Goes back and forth between two wells, so that no transfer can join an earlier move.
+awk 'BEGIN { for (i = 0; i < 200000; i++) print "1:A1 -> 1:B1 5\n1:B1 -> 1:A1 5" }' > list
+"$PROGRAM" list run > out
+expect_figures new 400000 400000
