@@ -16,3 +16,13 @@ SPEC.md doesn't describe the robot. These are the answers that the program assum
 4. Nothing is added to a well ahead of its turn: the draws and additions that were listed earlier come first.
 5. A tip is never asked to hold more than it can.
 6. A run file is saved only if the old reader finds that it does what the old writer's does, and it's never saved in part.
+
+## Other rules
+- Draws from one well may change order if nothing is added to it between them.
+- Transfers line up if they have the same volume, the same source column and the same target column, and shift by the same number of rows. Gaps are allowed.
+- A large volume is split into the fewest parts that fit, which differ by at most 1 µl. The old writer doesn't split, so its file is only for comparing, and is never saved.
+- Tips are kept only if the next move draws from exactly the same wells, and each well that they just dispensed into started empty and has never received from another source. Otherwise all of them change, even between the parts of one transfer.
+- A well that has been drained still counts as having traces of what it held.
+- A worklist is refused at its first malformed line. It's also refused for a transfer from a well to itself, an `empty` line after a transfer, or a draw of more than a well that started empty holds by then.
+- A worklist is UTF-8, and a row's letter may be in either case. One with no transfers gives a run with no moves.
+- The run file replaces any file of that name, unless that's the worklist.
