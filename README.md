@@ -35,7 +35,7 @@ For every worklist, once it has been read, the planned moves keep these rules (s
 It's also proved that the command saves nothing but the bytes that passed the comparison.
 
 ## What's checked on every run
-The old reader follows both files. Each well has to receive the same microliters from each source, in the same order, and at the same point in both wells' histories. In the new file, no tip may carry anything over or hold too much.
+The old reader follows both files. Each well has to receive the same microliters from each source, in the same order, and at the same point in both wells' histories. The new file has to declare just the worklist's empty trays, and no tip in it may carry anything over or hold too much.
 
 ## What's only tested
 Reading the worklist, packing the moves into bytes, the report, saving all or nothing, and all of the C code. So is that aligned transfers do get combined: each joins the first move that it safely can, which may not give the fewest moves. src/model.tests runs generated worklists against a model that mixes real liquid, and test/large.sh runs one of nearly a million transfers.

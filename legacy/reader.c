@@ -21,7 +21,6 @@ typedef struct {
 } tip_state;
 
 typedef struct {
-  bool starts_empty[TRAYS];
   well_state wells[WELLS];
   tip_state tips[TIPS];
   unsigned mounted; /* A bit for each tip that's on the head. */
@@ -76,7 +75,7 @@ static void add_portion(well_state *well, run_portion portion) {
 static const char *mark_empty(robot_state *robot, uint8_t tray) {
   if (tray == 0) return "there is no tray 0";
   if (robot->tally.tips > 0) return "a tray is declared empty after the run began";
-  robot->starts_empty[tray] = true;
+  robot->tally.starts_empty[tray] = true;
   return NULL;
 }
 
@@ -125,7 +124,7 @@ static const char *dispense(robot_state *robot, const uint8_t *operands) {
     tip_state *tip = &robot->tips[at];
     well_state *well = state_of(robot, under[at]);
     add_portion(well, (run_portion){under[at], tip->source, robot->held, tip->source_had_received, well->given});
-    if (well->has_several_sources || !robot->starts_empty[under[at].tray]) tip->is_soiled = true;
+    if (well->has_several_sources || !robot->tally.starts_empty[under[at].tray]) tip->is_soiled = true;
   }
 
   robot->held = 0;

@@ -17,6 +17,7 @@
 #ifndef RUNFILE_H
 #define RUNFILE_H
 
+#include <stdbool.h>
 #include <stddef.h>
 #include <stdint.h>
 
@@ -48,6 +49,8 @@ typedef struct {
 } run_portion;
 
 typedef struct {
+  /* What the file says of each tray. `carryovers` takes its word, so the caller should check it. */
+  bool starts_empty[UINT8_MAX + 1];
   run_portion *portions; /* By tray, column and row of `to`, and then in order of arrival. */
   size_t portion_count;
   int64_t moves;         /* How many times the head drew liquid. */

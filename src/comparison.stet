@@ -1,7 +1,7 @@
 // Puts a new run file and the old writer's through the old reader, and refuses any difference.
 import ./legacy { Legacy, Portion, Tally }
 import ./volumes { tip_capacity }
-import ./worklist { Well, Worklist }
+import ./worklist { Tray, Well, Worklist }
 
 pub data Version { tally: Tally, byte_count: Size }
 
@@ -14,6 +14,7 @@ pub type Comparison { pub readonly older: Version, pub readonly newer: Version }
 pub type Mismatch =
   | unreadable(writer: Text, legacy.BadFile)
   | differs(Well)
+  | wrong_start(Tray)
   | carryover
   | overfilled
 
@@ -22,6 +23,8 @@ pub Mismatch is Shown {
     match self {
       :unreadable(writer, bad) => "the {writer} file is refused at byte {bad.offset}: {bad.problem}"
       :differs(well) => "the two writers don't fill {well} in the same way"
+      :wrong_start(tray) =>
+        "the new file and the worklist disagree on whether tray {tray} starts empty"
       :carryover => "a used tip enters another source"
       :overfilled => "a tip draws more than it can hold"
     }
@@ -49,11 +52,27 @@ fn differing_well(older: [Portion], newer: [Portion]) -> Well {
   newer[at].to
 }
 
+// Returns a tray that's in only one of the lists.
+fn differing_tray(a: [Tray], b: [Tray]) -> Tray? {
+  a.first_where(tray => not b.has(tray)) else b.first_where(tray => not a.has(tray))
+}
+
 pub fn compare(worklist: Worklist, new_file: [u8]) -> Comparison {
+  // The reader counts carryovers by the file's own empty trays, so those have to be the real ones.
+  claim if succeeds {
+    every tray: Tray {
+      result.newer.tally.empty_trays.has(tray) == worklist.empty_trays.has(tray)
+    }
+  }
+
   older = read_version("old", Legacy.write(worklist.empty_trays, worklist.transfers))
   newer = read_version("new", new_file)
   if newer.tally.portions != older.tally.portions {
     fail Mismatch.differs(differing_well(older.tally.portions, newer.tally.portions))
+  }
+
+  if differing_tray(newer.tally.empty_trays, worklist.empty_trays) is some(tray) {
+    fail Mismatch.wrong_start(tray)
   }
 
   if newer.tally.carryovers != 0 { fail Mismatch.carryover }

@@ -52,6 +52,21 @@ test "a tip that's kept for another source is found" {
   expect verdict("1:A1 -> 2:A1 5, 3:A1 -> 4:A1 5", file) == "a used tip enters another source"
 }
 
+test "a file can't excuse its carryover by calling a tray empty" {
+  // One tip goes back to 1:A1 after it has been in the sample in 2:A1.
+  lines = "1:A1 -> 2:A1 5, 1:A1 -> 2:A2 5"
+  expect verdict_on_lines(lines, "empty 2, {lines}")
+    == "the new file and the worklist disagree on whether tray 2 starts empty"
+}
+
+test "the new file has to name just the worklist's empty trays, in any order" {
+  expect verdict_on_lines("empty 255, empty 1", "empty 1, empty 255") == "same"
+
+  (written, tray) = each(("empty 1", 255), ("empty 255", 1), ("empty 1, empty 7, empty 255", 7))
+  expect verdict_on_lines("empty 255, empty 1", written)
+    == "the new file and the worklist disagree on whether tray {tray} starts empty"
+}
+
 test "a volume that wasn't split is found" {
   lines = "1:A1 -> 2:A1 201"
   expect verdict(lines, Legacy.write([], parsed(lines).transfers))

@@ -42,7 +42,14 @@ static StetOutcome legacy_read(Bytes file, StetOutcome ok(Tally result)) {
   }
   free(tally.portions);
 
+  uint8_t empty_trays[UINT8_MAX + 1];
+  size_t empty_count = 0;
+  for (int tray = 0; tray <= UINT8_MAX; tray++) {
+    if (tally.starts_empty[tray]) empty_trays[empty_count++] = (uint8_t)tray;
+  }
+
   return ok((Tally){
+    .empty_trays = stet_bytes(empty_trays, empty_count),
     .portions = portions,
     .moves = tally.moves,
     .tips = tally.tips,

@@ -13,6 +13,7 @@ pub data Portion {
 }
 
 pub data Tally {
+  empty_trays: List<Tray>,  // as the file declares them, which `carryovers` takes on trust
   portions: List<Portion>,  // by the well that received them, and then in order of arrival
   moves: Int,
   tips: Int,

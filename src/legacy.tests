@@ -52,7 +52,12 @@ test "the reader puts each mounted tip over its own row" {
     portion(well(2, 7, 11), well(1, 2, 1), 300),
   ]
 
-  expect tally == Tally { portions, moves: 1, tips: 2, largest_draw: 300, carryovers: 0 }
+  expect tally
+    == Tally { empty_trays: [], portions, moves: 1, tips: 2, largest_draw: 300, carryovers: 0 }
+}
+
+test "the reader reports each tray that's declared empty, once" {
+  expect read_with_one_tip([], [255, 1, 9, 1]).empty_trays == [1, 9, 255]
 }
 
 test "the reader sums the trips of one transfer" {
