@@ -32,7 +32,7 @@ For every worklist, once it has been read, the planned moves keep these rules (s
 - A tip enters a source only if it has touched nothing but that well and liquid that came from it alone.
 - The transfers of a move line up with the head, each has its own tip, and none is above 200 µl.
 
-It's also proved that the command saves nothing but the bytes that passed the comparison.
+It's also proved that the command saves nothing but the bytes that were packed for the worklist that you named, after they've passed the comparison with that same worklist, and only under the run file's name (src/main.stet).
 
 ## What's checked on every run
 The old reader follows both files. Each well has to receive the same microliters from each source, in the same order, and at the same point in both wells' histories. The new file has to declare just the worklist's empty trays, and no tip in it may carry anything over or hold too much.

@@ -58,6 +58,21 @@ fn differing_tray(a: [Tray], b: [Tray]) -> Tray? {
 }
 
 pub fn compare(worklist: Worklist, new_file: [u8]) -> Comparison {
+  // The two tallies are the reader's, of the new file and of the old writer's for this worklist.
+  claim if succeeds {
+    any Legacy.read(file) returned tally { file == new_file and tally == result.newer.tally }
+  }
+
+  claim if succeeds {
+    any Legacy.write(empty_trays, transfers) returned old_file {
+      empty_trays == worklist.empty_trays
+        and transfers == worklist.transfers
+        and any Legacy.read(file) returned tally {
+          file == old_file and tally == result.older.tally
+        }
+    }
+  }
+
   // The reader counts carryovers by the file's own empty trays, so those have to be the real ones.
   claim if succeeds {
     every tray: Tray {

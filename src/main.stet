@@ -11,8 +11,33 @@ import ./report
 import ./run_file
 import ./worklist { Worklist }
 
-// Nothing is saved but the very bytes that passed the comparison.
-claim before io.save(_, saved, _) { compare(_, saved) returned _ }
+// Nothing is saved but the very bytes that were packed from the plan for the user's worklist, and
+// that passed the comparison with that same worklist.
+claim before io.save(_, saved, _) {
+  any cli.read<Options>(_, _, _, _, _) returned options {
+    any io.read_text(path, _) returned text {
+      path == options.worklist.path()
+        and any Worklist.parse(parsed) returned worklist {
+          parsed == text
+            and compare(worklist, saved) returned _
+            and any Plan.new(planned) returned plan {
+              planned == worklist
+                and any run_file.encode(packed) returned file { packed == plan and file == saved }
+            }
+        }
+    }
+  }
+}
+
+// They're saved only where the user said, and only if that isn't the worklist.
+claim before io.save(path, _, _) {
+  any cli.read<Options>(_, _, _, _, _) returned options {
+    path == options.run_file.path() and any io.is_same_file(first, second) returned is_same {
+      first == options.worklist.path() and second == path and not is_same
+    }
+  }
+}
+
 claim never uses files except [io.is_same_file, io.read_text, io.save]
 
 // Writes a run file for an eight-tip head, and compares it with the old writer's.
