@@ -1,6 +1,6 @@
 // Turns a worklist into what the robot will do. The rules of NOTES.md are claimed here.
 import ./moves { Move, additions_wait, combine, draws_wait, moved }
-import ./tips { has_no_carryover }
+import ./tips { has_no_carryover, may_keep_tips }
 import ./volumes { tip_capacity }
 import ./worklist { Tray, Well, Worklist, delivered }
 
@@ -12,6 +12,9 @@ pub type Plan {
   claim draws_wait(@moves)
   claim additions_wait(@moves)
   claim has_no_carryover(@moves, @tip_changes, @empty_trays)
+  claim every at, is_changed in @tip_changes {
+    is_changed != may_keep_tips(@moves, at, @empty_trays)
+  }
   claim every move in @moves {
     every transfer in move.transfers { transfer.microliters <= tip_capacity }
   }

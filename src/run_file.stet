@@ -2,7 +2,11 @@
 import crc
 import ./moves { Move }
 import ./plan { Plan }
-import ./worklist { Well }
+import ./robot {
+  Robot, Trip, after_file, after_start, is_mounted, is_on_a_tray, lowest_tip, one_more_step,
+  place_of, under,
+}
+import ./worklist { Transfer, Tray, Well }
 
 table Step   | opcode: u8 {
   end        | 0
@@ -13,35 +17,173 @@ table Step   | opcode: u8 {
   drop_tips  | 5
 }
 
-// A tip's number is the row that it draws from, which tips.stet relies on.
+// A tip's number is the row that it draws from, and no tip is mounted without a transfer to make.
+spec fn are_tips_for(tips: u8, transfers: [Transfer]) -> Bool {
+  every tip in 0..8 {
+    is_mounted(tips, tip) == any transfer in transfers { transfer.from.row == tip }
+  }
+}
+
+// The trip makes each of the move's transfers, with the tip of its source's row, and nothing else.
+pub spec fn makes(trip: Trip, move: Move) -> Bool {
+  are_tips_for(trip.tips, move.transfers) and every transfer in move.transfers {
+    under(trip.tips, trip.from, transfer.from.row) == place_of(transfer.from)
+      and under(trip.tips, trip.to, transfer.from.row) == place_of(transfer.to)
+      and trip.microliters == transfer.microliters
+  }
+}
+
+// The robot has made the plan's first moves, and has changed tips just where the plan does.
+pub spec fn has_followed(robot: Robot, plan: Plan, move_count: Int) -> Bool {
+  robot.empty_trays == plan.empty_trays
+    and robot.trips.size == move_count
+    and move_count <= plan.moves.size
+    and every at, trip in robot.trips {
+      makes(trip, plan.moves[at]) and trip.has_new_tips == plan.tip_changes[at]
+    }
+}
+
 fn tip_mask(move: Move) -> u8 {
+  claim are_tips_for(result, move.transfers)
+
   var mask: u8 = 0
-  for transfer in move.transfers { mask |= 1 << transfer.from.row }
+  for at, transfer in move.transfers {
+    invariant are_tips_for(mask, move.transfers[..at])
+
+    prove every tip in 0..8 {
+      is_mounted(mask | (1 << transfer.from.row), tip)
+        == (is_mounted(mask, tip) or tip == transfer.from.row)
+    } by bits
+
+    mask |= 1 << transfer.from.row
+  }
+
   mask
 }
 
 fn step_at(step: Step, well: Well) -> [u8; 3] {
+  claim result[0] == step.opcode and result[1] == well.tray
+  claim result[2] / 16 == well.row and result[2] % 16 == well.column
+
   [step.opcode, well.tray, (well.row << 4) | well.column]
 }
 
-pub fn encode(plan: Plan) -> List<u8> {
-  var file = copy "PRF1".bytes
-  for tray in plan.empty_trays { file.extend([Step.empty_tray.opcode, tray]) }
+fn put_start(edit file: List<u8>, empty_trays: [Tray]) {
+  proved require file == "PRF1".bytes
+  claim after_start(file) == Robot { empty_trays }
 
-  for at, move in plan.moves {
-    if plan.tip_changes[at] {
-      if at > 0 { file.push(Step.drop_tips.opcode) }
-      file.extend([Step.take_tips.opcode, tip_mask(move)])
-    }
+  for at, tray in empty_trays {
+    invariant after_start(file) == Robot { empty_trays: empty_trays[..at] }
 
-    first = move.transfers.min_by(transfer => transfer.from.row) else panic("a move isn't empty")
-    file.extend(step_at(:draw, first.from))
-    file.put_le16(u16(first.microliters))
-    file.extend(step_at(:dispense, first.to))
+    proof one_more_step(file, [1, tray])
+    file.extend([Step.empty_tray.opcode, tray])
+  }
+}
+
+fn put_take(edit file: List<u8>, move: Move) {
+  claim if after_start(old file) is some(before) and before.tips == 0 and not before.has_ended {
+    after_start(file) is some(now)
+      and are_tips_for(now.tips, move.transfers)
+      and now == Robot { ..before, tips: now.tips, has_new_tips: true }
   }
 
-  if not plan.moves.is_empty() { file.push(Step.drop_tips.opcode) }
+  tips = tip_mask(move)
+  prove is_mounted(tips, move.transfers[0].from.row)
+  proof one_more_step(file, [2, tips])
+  file.extend([Step.take_tips.opcode, tips])
+}
+
+fn put_drop(edit file: List<u8>) {
+  claim if after_start(old file) is some(before)
+      and before.tips != 0
+      and before.held == 0
+      and not before.has_ended {
+    after_start(file) == Robot { ..before, tips: 0 }
+  }
+
+  proof one_more_step(file, [5])
+  file.push(Step.drop_tips.opcode)
+}
+
+fn put_trip(edit file: List<u8>, move: Move) {
+  claim if after_start(old file) is some(before)
+      and are_tips_for(before.tips, move.transfers)
+      and before.held == 0
+      and not before.has_ended {
+    after_start(file) is some(now)
+      and now.trips.last() is some(trip)
+      and makes(trip, move)
+      and trip.has_new_tips == before.has_new_tips
+      and now
+        == Robot { ..before, trips: before.trips + [trip], has_new_tips: false, source: now.source }
+      and now.tips != 0
+  }
+
+  first = move.transfers.min_by(transfer => transfer.from.row) else panic("a move isn't empty")
+  prove every transfer in move.transfers {
+    first.from.row <= transfer.from.row
+      and transfer.from.tray == first.from.tray
+      and transfer.from.column == first.from.column
+      and transfer.to.tray == first.to.tray
+      and transfer.to.column == first.to.column
+      and transfer.to.row - first.to.row == transfer.from.row - first.from.row
+      and transfer.microliters == first.microliters
+  }
+
+  prove if after_start(file) is some(before) and are_tips_for(before.tips, move.transfers) {
+    before.tips != 0
+      and lowest_tip(before.tips) == first.from.row
+      and is_on_a_tray(before.tips, place_of(first.from))
+      and is_on_a_tray(before.tips, place_of(first.to))
+  }
+
+  file.extend(step_at(:draw, first.from))
+  file.put_le16(u16(first.microliters))
+  spec draw =
+    step_at(:draw, first.from)[..] + [u8.wrap(first.microliters), u8.wrap(first.microliters >> 8)]
+  prove file == old file + draw
+  proof one_more_step(old file, draw)
+  proof one_more_step(file, step_at(:dispense, first.to))
+  file.extend(step_at(:dispense, first.to))
+}
+
+fn put_end(edit file: List<u8>) {
+  claim if after_start(old file) is some(before) and before.tips == 0 and not before.has_ended {
+    after_file(file) == Robot { ..before, has_ended: true }
+  }
+
+  proof one_more_step(file, [0])
   file.push(Step.end.opcode)
   file.put_le32(crc.crc32(0, file))
+}
+
+pub fn encode(plan: Plan) -> List<u8> {
+  // The robot accepts the file, and does just what the plan says.
+  claim after_file(result) is some(robot) and has_followed(robot, plan, plan.moves.size)
+
+  var file = copy "PRF1".bytes
+  put_start(edit file, plan.empty_trays)
+  for at, move in plan.moves {
+    invariant after_start(file) is some(robot)
+      and has_followed(robot, plan, at)
+      and robot.held == 0
+      and not robot.has_new_tips
+      and not robot.has_ended
+      and if at == 0 {
+        robot.tips == 0
+      } else {
+        robot.tips != 0 and are_tips_for(robot.tips, plan.moves[at - 1].transfers)
+      }
+
+    if plan.tip_changes[at] {
+      if at > 0 { put_drop(edit file) }
+      put_take(edit file, move)
+    }
+
+    put_trip(edit file, move)
+  }
+
+  if not plan.moves.is_empty() { put_drop(edit file) }
+  put_end(edit file)
   file
 }

@@ -39,7 +39,7 @@ fn have_same_sources(a: Move, b: Move) -> Bool {
 }
 
 // The tips go back to the same sources, having touched nothing else in the move before.
-spec fn may_keep_tips(moves: [Move], at: Int, empty_trays: [Tray]) -> Bool {
+pub spec fn may_keep_tips(moves: [Move], at: Int, empty_trays: [Tray]) -> Bool {
   0 < at < moves.size
     and have_same_sources(moves[at - 1], moves[at])
     and every transfer in moves[at - 1].transfers { is_unmixed(transfer, moves[..at], empty_trays) }
