@@ -137,22 +137,31 @@ pub spec fn is_filled_only_from(trips: [Trip], source: Place, well: Place) -> Bo
   }
 }
 
-// A tip that's used again goes back to the same source, and each well that it has dispensed into
-// had never held anything but liquid from that source.
+// The tip goes back to the same source in the later trip, and the well that it dispensed into in
+// the earlier one had never held anything but liquid from that source.
+pub spec fn is_fit_to_reuse(
+  trips: [Trip],
+  empty_trays: [u8],
+  tip: Int,
+  earlier: Int,
+  later: Int,
+) -> Bool {
+  require 0 <= earlier < later < trips.size
+
+  (first, second) = (trips[earlier], trips[later])
+  source = under(first.tips, first.from, tip)
+  target = under(first.tips, first.to, tip)
+  under(second.tips, second.from, tip) == source
+    and empty_trays.any(tray => tray == target.tray)
+    and is_filled_only_from(trips[..earlier + 1], source, target)
+}
+
+// No tip takes anything into a source but that source's own liquid.
 pub spec fn keeps_samples_apart(trips: [Trip], empty_trays: [u8]) -> Bool {
-  every later in 0..trips.size, earlier in 0..later {
-    if every at in earlier + 1..=later { not trips[at].has_new_tips } {
-      first = trips[earlier]
-      second = trips[later]
-      every tip in 0..8 {
-        if is_mounted(first.tips, tip) {
-          source = under(first.tips, first.from, tip)
-          target = under(first.tips, first.to, tip)
-          under(second.tips, second.from, tip) == source
-            and empty_trays.any(tray => tray == target.tray)
-            and is_filled_only_from(trips[..earlier + 1], source, target)
-        }
-      }
+  every later in 0..trips.size, earlier in 0..later, tip in 0..8 {
+    are_tips_kept = every at in earlier + 1..=later { not trips[at].has_new_tips }
+    if are_tips_kept and is_mounted(trips[earlier].tips, tip) {
+      is_fit_to_reuse(trips, empty_trays, tip, earlier, later)
     }
   }
 }

@@ -1,0 +1,138 @@
+// The rules about what wells receive and what tips touch, from a worklist all the way to the bytes.
+// They're said of the robot's own tips, so they don't depend on how a plan numbers them.
+import ./moves { Move, moved }
+import ./plan { Plan }
+import ./robot {
+  Place, Robot, Trip, after_file, carries, is_filled_only_from, is_fit_to_reuse, is_mounted,
+  keeps_samples_apart, place_of, received, under,
+}
+import ./run_file { encode, has_followed, makes }
+import ./worklist { Transfer, Well, Worklist, delivered }
+
+pub proof fn run_file_keeps_the_rules(worklist: Worklist) {
+  claim after_file(encode(Plan(worklist))) is some(robot)
+    and keeps_samples_apart(robot.trips, worklist.empty_trays)
+    and (every trip in robot.trips { trip.microliters <= 200 })
+    and every from: Well, to: Well {
+      received(robot.trips, place_of(from), place_of(to))
+        == delivered(worklist.transfers, from, to, Int.max_value())
+    }
+
+  plan = Plan(worklist)
+  if after_file(encode(plan)) is some(robot) {
+    samples_stay_apart(robot, plan)
+    prove every at, trip in robot.trips {
+      trip.microliters == plan.moves[at].transfers[0].microliters
+    }
+
+    prove every from: Well, to: Well {
+      received(robot.trips, place_of(from), place_of(to))
+        == moved(plan.moves, from, to, Int.max_value())
+    } by {
+      trips_deliver(robot.trips, plan.moves, from, to)
+    }
+  }
+}
+
+proof fn trips_deliver(trips: [Trip], moves: [Move], from: Well, to: Well) {
+  require trips.size == moves.size
+  require every at in 0..trips.size { makes(trips[at], moves[at]) }
+  claim received(trips, place_of(from), place_of(to)) == moved(moves, from, to, Int.max_value())
+
+  if trips.size > 0 {
+    last = trips.size - 1
+    trips_deliver(trips[..last], moves[..last], from, to)
+    trip_delivers(trips[last], moves[last], from, to)
+  }
+}
+
+proof fn trip_delivers(trip: Trip, move: Move, from: Well, to: Well) {
+  require makes(trip, move)
+  claim delivered(move.transfers, from, to, Int.max_value())
+    == if carries(trip, place_of(from), place_of(to)) { trip.microliters } else { 0 }
+
+  one_for_each_source(move.transfers, from, to, trip.microliters)
+  prove if move.transfers.any(transfer => transfer.from == from and transfer.to == to) {
+    is_mounted(trip.tips, from.row)
+      and under(trip.tips, trip.from, from.row) == place_of(from)
+      and under(trip.tips, trip.to, from.row) == place_of(to)
+  }
+
+  prove carries(trip, place_of(from), place_of(to))
+    == move.transfers.any(transfer => transfer.from == from and transfer.to == to)
+}
+
+proof fn one_for_each_source(transfers: [Transfer], from: Well, to: Well, microliters: Int) {
+  require every transfer in transfers { transfer.microliters == microliters }
+  require every later in 0..transfers.size, earlier in 0..later {
+    transfers[earlier].from != transfers[later].from
+  }
+
+  claim delivered(transfers, from, to, Int.max_value())
+    == if transfers.any(transfer => transfer.from == from and transfer.to == to) {
+      microliters
+    } else {
+      0
+    }
+
+  if transfers.size > 0 {
+    one_for_each_source(transfers[..transfers.size - 1], from, to, microliters)
+  }
+}
+
+proof fn samples_stay_apart(robot: Robot, plan: Plan) {
+  require has_followed(robot, plan, plan.moves.size)
+  claim keeps_samples_apart(robot.trips, plan.empty_trays)
+
+  trips = robot.trips
+  prove every later in 0..trips.size, earlier in 0..later, tip in 0..8 {
+    if (every at in earlier + 1..=later { not trips[at].has_new_tips })
+        and is_mounted(trips[earlier].tips, tip) {
+      is_fit_to_reuse(trips, plan.empty_trays, tip, earlier, later)
+    }
+  } by {
+    tip_stays_clean(robot, plan, tip, earlier, later)
+  }
+}
+
+proof fn tip_stays_clean(robot: Robot, plan: Plan, tip: Int, earlier: Int, later: Int) {
+  require has_followed(robot, plan, plan.moves.size)
+  require 0 <= earlier < later < robot.trips.size
+  require every at in earlier + 1..=later { not robot.trips[at].has_new_tips }
+  require is_mounted(robot.trips[earlier].tips, tip)
+  claim is_fit_to_reuse(robot.trips, plan.empty_trays, tip, earlier, later)
+
+  prove every at in earlier + 1..=later { not plan.tip_changes[at] }
+  prove makes(robot.trips[earlier], plan.moves[earlier])
+    and makes(robot.trips[later], plan.moves[later])
+
+  first =
+    plan.moves[earlier].transfers.first_where(transfer => transfer.from.row == tip) else return
+  source_is_kept(plan, first.from, earlier, later)
+  prove under(robot.trips[later].tips, robot.trips[later].from, tip) == place_of(first.from)
+  prove plan.empty_trays.has(first.to.tray)
+  prove every at in 0..=earlier, other in plan.moves[at].transfers {
+    if other.to == first.to { other.from == first.from }
+  }
+
+  filled_only_from(robot.trips[..earlier + 1], plan.moves[..earlier + 1], first.from, first.to)
+}
+
+proof fn source_is_kept(plan: Plan, source: Well, earlier: Int, later: Int) {
+  require 0 <= earlier <= later < plan.moves.size
+  require every at in earlier + 1..=later { not plan.tip_changes[at] }
+  require any transfer in plan.moves[earlier].transfers { transfer.from == source }
+  claim any transfer in plan.moves[later].transfers { transfer.from == source }
+
+  if earlier < later { source_is_kept(plan, source, earlier, later - 1) }
+}
+
+proof fn filled_only_from(trips: [Trip], moves: [Move], source: Well, well: Well) {
+  require trips.size == moves.size
+  require every at in 0..trips.size { makes(trips[at], moves[at]) }
+  require every move in moves, other in move.transfers {
+    if other.to == well { other.from == source }
+  }
+
+  claim is_filled_only_from(trips, place_of(source), place_of(well))
+}
