@@ -36,6 +36,7 @@ pub spec fn delivered(transfers: [Transfer], from: Well, to: Well, last_line: In
 
 pub table Problem | message: LogLine {
   bad_line        | "expected a transfer such as '1:A1 -> 2:B3 50', or 'empty' and a tray"
+  lone_return     | "a comment has a carriage return inside it, but lines have to end with LF or CR LF"
   bad_tray        | "a tray is a number from 1 to 255"
   bad_well        | "a well is a tray and a place from A1 to H12, such as 2:B3"
   bad_volume      | "a volume is a whole number of microliters from 1 to 65535"
@@ -72,7 +73,12 @@ fn parse_volume(word: Str) -> Microliters {
 type Entry = blank | empty(Tray) | transfer(Transfer)
 
 fn parse_entry(text: Str, line: Int) -> Entry {
-  match text.cut('#').0.words().list() {
+  (content, comment) = text.cut('#')
+
+  // An editor shows what follows a lone CR as another line, which the comment would swallow.
+  if comment is some(remark) and remark.trim_end().has('\r') { fail Problem.lone_return }
+
+  match content.words().list() {
     [] => :blank
     ["empty", tray] => :empty(parse_tray(tray))
     [source, "->", target, volume] => {

@@ -40,6 +40,13 @@ test refusal {
   "1:A1 -> 2:A1 5\nempty 3"           => (2, :late_empty)
 }
 
+test "transfers aren't lost in a comment if lines end with a lone CR" {
+  expect refusal("# Plate 1\r1:A1 -> 2:A1 50\r") == (1, :lone_return)
+  expect refusal("\n1:A1 -> 2:A1 50 #\r1:B1 -> 2:B1 50") == (2, :lone_return)
+  expect refusal("1:A1 -> 2:A1 50\r1:B1 -> 2:B1 50") == (1, :bad_line)
+  expect refusal("# Nothing follows these.\r\r\n#\r") is none
+}
+
 test "a well that starts empty can give only what it has received so far" {
   start = "empty 2\n1:A1 -> 2:A1 50\n2:A1 -> 3:A1 30\n"
   expect refusal(start + "2:A1 -> 3:A2 20") is none
