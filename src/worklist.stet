@@ -1,4 +1,7 @@
 // What the user asks the robot to do: a list of transfers between wells.
+import ./notation {
+  asks_for, declares_empty, is_blank, is_malformed, is_reading_of, spells_number, spells_well,
+}
 
 // A run file has one byte for a tray's number, and two for a volume.
 pub type Tray = u8 where it >= 1
@@ -19,6 +22,7 @@ pub type Worklist {
   pub readonly transfers: List<Transfer>,
 }
   claim is_in_order(@transfers)
+  claim never_runs_dry(@empty_trays, @transfers)
 
 pub spec fn is_in_order(transfers: [Transfer]) -> Bool {
   every later in 0..transfers.size {
@@ -32,6 +36,27 @@ pub spec fn delivered(transfers: [Transfer], from: Well, to: Well, last_line: In
     is_counted = transfer.from == from and transfer.to == to and transfer.line <= last_line
     if is_counted { transfer.microliters } else { 0 }
   })
+}
+
+spec fn net_gain(transfers: [Transfer], well: Well) -> Int {
+  transfers.sum(transfer => {
+    if transfer.to == well {
+      transfer.microliters
+    } else if transfer.from == well {
+      -transfer.microliters
+    } else {
+      0
+    }
+  })
+}
+
+// No transfer draws more than a well that started empty holds by then.
+spec fn never_runs_dry(empty_trays: [Tray], transfers: [Transfer]) -> Bool {
+  every at, transfer in transfers {
+    if empty_trays.has(transfer.from.tray) {
+      transfer.microliters <= net_gain(transfers[..at], transfer.from)
+    }
+  }
 }
 
 pub table Problem | message: LogLine {
@@ -52,11 +77,15 @@ pub Well is Shown {
 }
 
 fn parse_tray(word: Str) -> Tray {
+  claim every tray: Tray { spells_number(word, tray) == (succeeds and result == tray) }
+
   number = word.parse_digits(10) else fail Problem.bad_tray
   Tray.of(number) else fail Problem.bad_tray
 }
 
 fn parse_well(word: Str) -> Well {
+  claim every well: Well { spells_well(word, well) == (succeeds and result == well) }
+
   (tray, some(place)) = word.cut(':') else fail Problem.bad_well
   letter = place.upper_ascii().get(0) else fail Problem.bad_well
   if letter is not 'A'..='H' { fail Problem.bad_well }
@@ -66,6 +95,10 @@ fn parse_well(word: Str) -> Well {
 }
 
 fn parse_volume(word: Str) -> Microliters {
+  claim every volume: Microliters {
+    spells_number(word, volume) == (succeeds and result == volume)
+  }
+
   number = word.parse_digits(10) else fail Problem.bad_volume
   Microliters.of(number) else fail Problem.bad_volume
 }
@@ -73,6 +106,17 @@ fn parse_volume(word: Str) -> Microliters {
 type Entry = blank | empty(Tray) | transfer(Transfer)
 
 fn parse_entry(text: Str, line: Int) -> Entry {
+  claim if succeeds {
+    match result {
+      :blank => is_blank(text)
+      :empty(tray) => declares_empty(text, tray)
+      :transfer(transfer) => transfer.line == line and asks_for(text, transfer)
+    }
+  }
+
+  claim if fails Problem.lone_return { text.has('\r') } else if fails { is_malformed(text) }
+  claim not fails Problem.late_empty and not fails Problem.too_little
+
   (content, comment) = text.cut('#')
 
   // An editor shows what follows a lone CR as another line, which the comment would swallow.
@@ -92,8 +136,16 @@ fn parse_entry(text: Str, line: Int) -> Entry {
 
 // Only a well that starts empty has a known volume, so only it can be found to run dry.
 fn check_volumes(empty_trays: [Tray], transfers: [Transfer]) {
+  claim succeeds == never_runs_dry(empty_trays, transfers)
+  claim if fails BadLine { line, problem } {
+    problem == :too_little and any transfer in transfers { transfer.line == line }
+  }
+
   var gained = Map<Well, Int>()
-  for transfer in transfers {
+  for at, transfer in transfers {
+    invariant every well: Well { (gained.get(well) else 0) == net_gain(transfers[..at], well) }
+    invariant never_runs_dry(empty_trays, transfers[..at])
+
     edit left = gained.get_or_insert(transfer.from, 0)
     left -= transfer.microliters
     if left < 0 and empty_trays.has(transfer.from.tray) {
@@ -105,8 +157,29 @@ fn check_volumes(empty_trays: [Tray], transfers: [Transfer]) {
 }
 
 pub fn Worklist.parse(text: Str) -> Worklist {
+  spec all_lines = text.trim_prefix("\u{feff}").lines()
+
+  // Both writers work from this one reading, so the comparison can't catch a mistake in it.
+  claim if succeeds {
+    is_reading_of(all_lines, result.empty_trays, result.transfers)
+  }
+
+  // A line is only refused for a reason. check_volumes says when a source has too little.
+  claim if fails BadLine { line, problem } {
+    1 <= line <= all_lines.size and match problem {
+      :lone_return => all_lines[line - 1].has('\r')
+      :late_empty => (any tray: Tray { declares_empty(all_lines[line - 1], tray) })
+        and any earlier in all_lines[..line - 1], transfer: Transfer { asks_for(earlier, transfer) }
+      :too_little => any transfer: Transfer { asks_for(all_lines[line - 1], transfer) }
+      else => is_malformed(all_lines[line - 1])
+    }
+  }
+
   var empty_trays = List<Tray>(), transfers = List<Transfer>()
-  for index, entry_text in text.trim_prefix("\u{feff}").lines() {
+  lines = text.trim_prefix("\u{feff}").lines()
+  for index, entry_text in lines {
+    invariant is_reading_of(lines[..index], empty_trays, transfers)
+
     line = index + 1
     entry = parse_entry(entry_text, line) catch problem { fail BadLine { line, problem } }
     match entry {

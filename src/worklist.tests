@@ -11,6 +11,45 @@ test "a transfer reads back as it was printed" (transfer: Transfer) {
   expect Worklist.parse(text).transfers == [Transfer { ..transfer, line: 1 }]
 }
 
+type Spacing = single | tabs | wide
+type Extra = nothing | comment | commented_transfer | blank_line
+data Style { spacing: Spacing, extra: Extra, is_lowercase: Bool, has_zeros: Bool, has_crlf: Bool }
+
+fn Style.number(self, number: Int) -> Text {
+  number.zero_pad(if @has_zeros { 21 } else { 1 })
+}
+
+fn Style.well(self, well: Well) -> Text {
+  letter = Char((if @is_lowercase { "abcdefgh" } else { "ABCDEFGH" })[well.row])
+  "{@number(well.tray)}:{letter}{@number(well.column + 1)}"
+}
+
+fn Style.line(self, transfer: Transfer) -> Text {
+  gap = [" ", "\t", "   "][Int(@spacing)]
+  extra = ["", " # 50 µl # twice", "#9:A1 -> 9:A2 5", "\n \t"][Int(@extra)]
+  words: List<Text> = [
+    @well(transfer.from),
+    "->",
+    @well(transfer.to),
+    @number(transfer.microliters),
+  ]
+  gap[1..] + words.join(gap) + extra + if @has_crlf { "\r\n" } else { "\n" }
+}
+
+test "each transfer of a list is read once, however it's written" (
+  entries: List<(Transfer, Style)>,
+  has_last_break: Bool,
+) {
+  var text = "", expected = List<Transfer>()
+  for (transfer, style) in entries {
+    expected.push(Transfer { ..transfer, line: text.count("\n") + 1 })
+    text.add(style.line(transfer))
+  }
+
+  expect Worklist.parse(if has_last_break { text[..] } else { text.trim_end() }).transfers
+    == expected
+}
+
 fn refusal(text: Str) -> (Int, Problem)? {
   _ = Worklist.parse(text) catch e { return (e.line, e.problem) }
   none
@@ -24,6 +63,7 @@ test refusal {
   "\nempty"                           => (2, :bad_line)
   "empty 0"                           => (1, :bad_tray)
   "256:A1 -> 2:A1 5"                  => (1, :bad_tray)
+  "x:A1 -> 2:A1 5"                    => (1, :bad_tray)
   "A1 -> 2:A1 5"                      => (1, :bad_well)
   "1: -> 2:A1 5"                      => (1, :bad_well)
   "1:A -> 2:A1 5"                     => (1, :bad_well)

@@ -1,0 +1,58 @@
+// What a worklist's lines mean, for claims. It's written from README.md, and shares nothing with
+// the parser but std's reading of lines, words and digits.
+import ./worklist { Transfer, Tray, Well }
+
+// A comment runs from # to the end of the line.
+pub spec fn words_of(line: [u8]) -> List<List<u8>> { line[..line.find_or_end('#')].word_list() }
+
+pub spec fn spells_number(word: [u8], number: Int) -> Bool {
+  word.parse_digits(10) is some(value) and value == number
+}
+
+// As in 2:B3, or 2:b03.
+pub spec fn spells_well(word: [u8], well: Well) -> Bool {
+  colon = word.find_or_end(':')
+  colon + 1 < word.size
+    and spells_number(word[..colon], well.tray)
+    and (word[colon + 1] == 'A' + well.row or word[colon + 1] == 'a' + well.row)
+    and spells_number(word[colon + 2..], well.column + 1)
+}
+
+pub spec fn is_blank(line: [u8]) -> Bool { words_of(line).size == 0 }
+
+// As in `empty 2`.
+pub spec fn declares_empty(line: [u8], tray: Tray) -> Bool {
+  words_of(line) is [keyword, number] and keyword == "empty".bytes and spells_number(number, tray)
+}
+
+// As in `1:A1 -> 2:B3 50`.
+pub spec fn asks_for(line: [u8], transfer: Transfer) -> Bool {
+  words_of(line) is [source, arrow, target, volume]
+    and spells_well(source, transfer.from)
+    and arrow == "->".bytes
+    and spells_well(target, transfer.to)
+    and spells_number(volume, transfer.microliters)
+}
+
+pub spec fn is_malformed(line: [u8]) -> Bool {
+  not is_blank(line)
+    and (every tray: Tray { not declares_empty(line, tray) })
+    and every transfer: Transfer { not asks_for(line, transfer) }
+}
+
+// These are the trays and the transfers that the lines have, and nothing else. No line is skipped
+// unless it's blank, none is read twice, and they stay in order.
+pub spec fn is_reading_of(lines: [Str], empty_trays: [Tray], transfers: [Transfer]) -> Bool {
+  (every tray in empty_trays {
+    any line in lines { declares_empty(line, tray) }
+  })
+    and (every transfer in transfers {
+      1 <= transfer.line <= lines.size and asks_for(lines[transfer.line - 1], transfer)
+    })
+    and (every at in 1..transfers.size { transfers[at - 1].line < transfers[at].line })
+    and every index, line in lines {
+      is_blank(line)
+        or (any tray in empty_trays { declares_empty(line, tray) })
+        or any transfer in transfers { transfer.line == index + 1 }
+    }
+}
