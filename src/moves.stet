@@ -27,10 +27,13 @@ pub type Move { pub readonly transfers: List<Transfer> }
   }
 
 spec fn fit_the_head(a: Transfer, b: Transfer) -> Bool {
+  line_up(a, b) and a.from.row != b.from.row
+}
+
+spec fn line_up(a: Transfer, b: Transfer) -> Bool {
   a.microliters == b.microliters
     and a.from.tray == b.from.tray
     and a.from.column == b.from.column
-    and a.from.row != b.from.row
     and a.to.tray == b.to.tray
     and a.to.column == b.to.column
     and a.to.row - b.to.row == a.from.row - b.from.row
@@ -60,6 +63,27 @@ pub spec fn additions_wait(moves: [Move]) -> Bool {
   }
 }
 
+// The move has a transfer that's listed no later than this one, and that adds to its source, or
+// adds to or draws from its target.
+spec fn holds_up(move: Move, transfer: Transfer) -> Bool {
+  any other in move.transfers {
+    other.line <= transfer.line
+      and (other.to == transfer.from or other.to == transfer.to or other.from == transfer.to)
+  }
+}
+
+// A transfer is only left out of an earlier move that it lines up with if it has to wait for that
+// move, or for one between the two.
+pub spec fn are_combined(moves: [Move]) -> Bool {
+  every later in 0..moves.size, earlier in 0..later {
+    every transfer in moves[later].transfers {
+      if line_up(moves[earlier].transfers[0], transfer) {
+        any at in earlier..later { holds_up(moves[at], transfer) }
+      }
+    }
+  }
+}
+
 type Schedule {
   moves: List<Move> = [],
   positions: Map<Route, List<Size>> = Map(),  // of each route's moves, in rising order
@@ -71,14 +95,26 @@ type Schedule {
       at < @moves.size and every transfer in @moves[at].transfers { route_of(transfer) == route }
     }
   }
-  claim every _, count in @added_until { count <= @moves.size }
-  claim every _, count in @drawn_until { count <= @moves.size }
+  claim every _, positions in @positions {
+    every later in 0..positions.size, earlier in 0..later { positions[earlier] < positions[later] }
+  }
+  claim every at, move in @moves {
+    @positions.get(route_of(move.transfers[0])) is some(positions) and positions.has(at)
+  }
+  claim every well, count in @added_until {
+    1 <= count <= @moves.size
+      and any transfer in @moves[count - 1].transfers { transfer.to == well }
+  }
+  claim every well, count in @drawn_until {
+    1 <= count <= @moves.size
+      and any transfer in @moves[count - 1].transfers { transfer.from == well }
+  }
   claim every at, move in @moves {
     every transfer in move.transfers {
       at < until(@added_until, transfer.to) and at < until(@drawn_until, transfer.from)
     }
   }
-  claim draws_wait(@moves), additions_wait(@moves)
+  claim draws_wait(@moves), additions_wait(@moves), are_combined(@moves)
 
 fn until(counts: Map<Well, Size>, well: Well) -> Size { counts.get(well) else 0 }
 
@@ -108,6 +144,16 @@ fn Schedule.add(edit self, transfer: Transfer) {
   }
 
   at = @move_to_join(transfer) else @moves.size
+  spec ready = max(
+    until(@added_until, transfer.from),
+    max(until(@added_until, transfer.to), until(@drawn_until, transfer.to)),
+  )
+  prove ready <= at
+  prove if ready > 0 { holds_up(@moves[ready - 1], transfer) }
+  prove every earlier in 0..at {
+    if line_up(@moves[earlier].transfers[0], transfer) { earlier < ready }
+  }
+
   if at < @moves.size {
     @moves[at].transfers.push(transfer)
   } else {
@@ -115,6 +161,7 @@ fn Schedule.add(edit self, transfer: Transfer) {
     @positions.get_or_insert(route_of(transfer), []).push(at)
   }
 
+  proof stay_combined(old @moves, @moves, transfer, at)
   @added_until[transfer.to] = at + 1
 
   // Draws from one well may pass each other, so this needn't be its last.
@@ -124,7 +171,7 @@ fn Schedule.add(edit self, transfer: Transfer) {
 // Each transfer joins the first move that it safely can, or else starts a new one at the end.
 pub fn combine(transfers: [Transfer]) -> List<Move> {
   proved require is_in_order(transfers)
-  claim draws_wait(result), additions_wait(result)
+  claim draws_wait(result), additions_wait(result), are_combined(result)
   claim every move in result {
     every placed in move.transfers { transfers.has(placed) }
   }
@@ -136,4 +183,25 @@ pub fn combine(transfers: [Transfer]) -> List<Move> {
   var schedule = Schedule {}
   for transfer in transfers { schedule.add(transfer) }
   schedule.moves
+}
+
+// Adding a transfer at the first place that it can go leaves the moves combined.
+proof fn stay_combined(before: [Move], after: [Move], added: Transfer, place: Int) {
+  require are_combined(before)
+  require 0 <= place <= before.size and after.size == max(before.size, place + 1)
+  require every at in 0..before.size { at == place or after[at] == before[at] }
+  require after[place].transfers
+    == if place < before.size { before[place].transfers + [added] } else { [added] }
+  require every earlier in 0..place {
+    if line_up(before[earlier].transfers[0], added) {
+      any at in earlier..place { holds_up(before[at], added) }
+    }
+  }
+
+  claim are_combined(after)
+
+  prove every at in 0..before.size { after[at].transfers[0] == before[at].transfers[0] }
+  prove every at in 0..before.size, transfer: Transfer {
+    if holds_up(before[at], transfer) { holds_up(after[at], transfer) }
+  }
 }

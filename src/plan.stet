@@ -1,5 +1,5 @@
 // Turns a worklist into what the robot will do. The rules of NOTES.md are claimed here.
-import ./moves { Move, additions_wait, combine, draws_wait, moved }
+import ./moves { Move, additions_wait, are_combined, combine, draws_wait, moved }
 import ./tips { has_no_carryover, may_keep_tips }
 import ./volumes { tip_capacity }
 import ./worklist { Tray, Well, Worklist, delivered }
@@ -11,6 +11,7 @@ pub type Plan {
 }
   claim draws_wait(@moves)
   claim additions_wait(@moves)
+  claim are_combined(@moves)
   claim has_no_carryover(@moves, @tip_changes, @empty_trays)
   claim every at, is_changed in @tip_changes {
     is_changed != may_keep_tips(@moves, at, @empty_trays)

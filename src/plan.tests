@@ -1,3 +1,7 @@
+import random
+import ./legacy { Legacy }
+import ./run_file
+
 // Describes each move by its lines and volume, with a star if it begins with new tips.
 fn outline(lines: Str) -> Text {
   plan = Plan(Worklist.parse(lines.replace(",", "\n")))
@@ -22,4 +26,38 @@ test "each trip into a well with a sample gets a new tip" {
 test "a draw waits for the last trip of a large addition" {
   expect outline("1:A1 -> 2:A1 200, 2:A1 -> 3:A1 5, 1:B1 -> 2:B1 400, 2:B1 -> 3:B1 5")
     == "*1+3:200 *2:5 *3:200 *4:5"
+}
+
+// One step of a protocol, which is made in the same way in each row.
+data Step { from: (Int, Int), to: (Int, Int), microliters: Int }
+
+// Uses so few trays and columns that most steps depend on an earlier one.
+fn random_protocol(edit rng: random.Rng) -> List<Step> {
+  steps = List.filled_by(rng.below(10), _ => Step {
+    from: (1 + rng.below(2), 1 + rng.below(2)),
+    to: (1 + rng.below(2), [1, 2, 12][rng.below(3)]),
+    microliters: [5, 5, 200, 201, 400, 601][rng.below(6)],
+  })
+
+  steps.filter(step => step.from != step.to)
+}
+
+test "a protocol takes no more moves for many rows than for one, however they're interleaved" (
+  seed: u64,
+) {
+  var rng = random.new(seed)
+  protocol = random_protocol(edit rng)
+  mask = [255, 1 + rng.below(255)][rng.below(2)]
+  rows = [0, 1, 2, 3, 4, 5, 6, 7].filter(row => ((mask >> row) & 1) == 1)
+  var turns = rows.flat_map(row => List.filled(protocol.size, row)), steps_done = [0; 8], text = ""
+  rng.shuffle(edit turns)
+  for row in turns {
+    Step { from, to, microliters } = protocol[steps_done[row]]
+    letter = Char("ABCDEFGH"[row])
+    text.add("{from.0}:{letter}{from.1} -> {to.0}:{letter}{to.1} {microliters}\n")
+    steps_done[row] += 1
+  }
+
+  tally = Legacy.read(run_file.encode(Plan(Worklist.parse(text))))
+  expect tally.moves == protocol.sum(step => step.microliters.ceil_div(200))
 }
