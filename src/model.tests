@@ -114,21 +114,14 @@ fn random_requests(edit rng: random.Rng) -> List<Request> {
 
 fn Place.name(self) -> Text { "{@tray}:{Char(u8(65 + @row))}{@column + 1}" }
 
-test "a run file leaves what making each transfer by hand would" (seed: u64) {
-  var rng = random.new(seed)
-  var expected = Bench { empty_trays: [2, 3].filter(_ => rng.below(4) > 0) }
-  var text = expected.empty_trays.map(tray => "empty {tray}\n").join("")
-  for request in random_requests(edit rng) {
-    // A worklist that draws more than a well holds is refused, which worklist.tests covers.
-    if request.volume > expected.liquid(request.from).volume { continue }
-    drawn = expected.draw(request.from, request.volume)
-    expected.pour(request.from, request.to, drawn)
-    text.add("{request.from.name()} -> {request.to.name()} {request.volume}\n")
-  }
+fn Request.line(self) -> Text { "{@from.name()} -> {@to.name()} {@volume}\n" }
 
-  worklist = Worklist.parse(text)
-  file = run_file.encode(Plan(worklist))
-  actual = bench_after(file)
+fn Bench.make(edit self, request: Request) {
+  drawn = @draw(request.from, request.volume)
+  @pour(request.from, request.to, drawn)
+}
+
+fn expect_same_contents(actual: Bench, expected: Bench) {
   expect actual.received == expected.received
   for place, wanted in expected.wells {
     found = actual.liquid(place)
@@ -138,6 +131,22 @@ test "a run file leaves what making each transfer by hand would" (seed: u64) {
       expect (found.amounts[sample] - amount).abs() < 1e-6
     }
   }
+}
+
+test "a run file leaves what making each transfer by hand would" (seed: u64) {
+  var rng = random.new(seed)
+  var expected = Bench { empty_trays: [2, 3].filter(_ => rng.below(4) > 0) }
+  var text = expected.empty_trays.map(tray => "empty {tray}\n").join("")
+  for request in random_requests(edit rng) {
+    // A worklist that draws more than a well holds is refused, which worklist.tests covers.
+    if request.volume > expected.liquid(request.from).volume { continue }
+    expected.make(request)
+    text.add(request.line())
+  }
+
+  worklist = Worklist.parse(text)
+  file = run_file.encode(Plan(worklist))
+  expect_same_contents(bench_after(file), expected)
 
   // The old reader has to agree with the model, and so accept the file.
   var tallied = Map<(Text, Text), Int>()
@@ -147,4 +156,34 @@ test "a run file leaves what making each transfer by hand would" (seed: u64) {
 
   expect tallied
     == Map.of_pairs(expected.received.map(((from, to), total) => ((from.name(), to.name()), total)))
+}
+
+fn worklist_of(requests: [Request]) -> Worklist {
+  Worklist.parse(requests.map(request => request.line()).join(""))
+}
+
+test "a file that passes the comparison leaves the right mixtures, even if its order is another" (
+  seed: u64,
+) {
+  var rng = random.new(seed), requests = List<Request>(), expected = Bench {}
+  for _ in 0..2 + rng.below(6) {
+    var wells = List.filled_by(4, at => Place { tray: 1, row: at % 2, column: at / 2 })
+    rng.shuffle(edit wells)
+    request = Request { from: wells[0], to: wells[1], volume: [100, 100, 300][rng.below(3)] }
+    expected.make(request)
+    requests.push(request)
+  }
+
+  // This stands in for a faulty new writer, which makes one transfer out of turn.
+  var reordered = copy requests
+  moved = reordered.remove(rng.below(requests.size))
+  reordered.insert(rng.below(requests.size), moved)
+  file = run_file.encode(Plan(worklist_of(reordered)))
+
+  _ = compare(worklist_of(requests), file) catch e {
+    expect e is :differs(_) and reordered != requests
+    return
+  }
+
+  expect_same_contents(bench_after(file), expected)
 }
