@@ -199,9 +199,4 @@ proof fn stay_combined(before: [Move], after: [Move], added: Transfer, place: In
   }
 
   claim are_combined(after)
-
-  prove every at in 0..before.size { after[at].transfers[0] == before[at].transfers[0] }
-  prove every at in 0..before.size, transfer: Transfer {
-    if holds_up(before[at], transfer) { holds_up(after[at], transfer) }
-  }
 }

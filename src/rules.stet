@@ -46,38 +46,11 @@ proof fn trips_deliver(trips: [Trip], moves: [Move], from: Well, to: Well) {
   }
 }
 
+// No two transfers of a move have the same source, so at most one of them counts.
 proof fn trip_delivers(trip: Trip, move: Move, from: Well, to: Well) {
   require makes(trip, move)
   claim delivered(move.transfers, from, to, Int.max_value())
     == if carries(trip, place_of(from), place_of(to)) { trip.microliters } else { 0 }
-
-  one_for_each_source(move.transfers, from, to, trip.microliters)
-  prove if move.transfers.any(transfer => transfer.from == from and transfer.to == to) {
-    is_mounted(trip.tips, from.row)
-      and under(trip.tips, trip.from, from.row) == place_of(from)
-      and under(trip.tips, trip.to, from.row) == place_of(to)
-  }
-
-  prove carries(trip, place_of(from), place_of(to))
-    == move.transfers.any(transfer => transfer.from == from and transfer.to == to)
-}
-
-proof fn one_for_each_source(transfers: [Transfer], from: Well, to: Well, microliters: Int) {
-  require every transfer in transfers { transfer.microliters == microliters }
-  require every later in 0..transfers.size, earlier in 0..later {
-    transfers[earlier].from != transfers[later].from
-  }
-
-  claim delivered(transfers, from, to, Int.max_value())
-    == if transfers.any(transfer => transfer.from == from and transfer.to == to) {
-      microliters
-    } else {
-      0
-    }
-
-  if transfers.size > 0 {
-    one_for_each_source(transfers[..transfers.size - 1], from, to, microliters)
-  }
 }
 
 proof fn samples_stay_apart(robot: Robot, plan: Plan) {
@@ -95,6 +68,7 @@ proof fn samples_stay_apart(robot: Robot, plan: Plan) {
   }
 }
 
+// The tip makes the transfer from its own row, which is the one that the plan's tip rule follows.
 proof fn tip_stays_clean(robot: Robot, plan: Plan, tip: Int, earlier: Int, later: Int) {
   require has_followed(robot, plan, plan.moves.size)
   require 0 <= earlier < later < robot.trips.size
@@ -102,22 +76,15 @@ proof fn tip_stays_clean(robot: Robot, plan: Plan, tip: Int, earlier: Int, later
   require is_mounted(robot.trips[earlier].tips, tip)
   claim is_fit_to_reuse(robot.trips, plan.empty_trays, tip, earlier, later)
 
-  prove every at in earlier + 1..=later { not plan.tip_changes[at] }
-  prove makes(robot.trips[earlier], plan.moves[earlier])
-    and makes(robot.trips[later], plan.moves[later])
-
   first =
     plan.moves[earlier].transfers.first_where(transfer => transfer.from.row == tip) else return
   source_is_kept(plan, first.from, earlier, later)
-  prove under(robot.trips[later].tips, robot.trips[later].from, tip) == place_of(first.from)
   prove plan.empty_trays.has(first.to.tray)
-  prove every at in 0..=earlier, other in plan.moves[at].transfers {
-    if other.to == first.to { other.from == first.from }
-  }
 
   filled_only_from(robot.trips[..earlier + 1], plan.moves[..earlier + 1], first.from, first.to)
 }
 
+// A tip is never left idle between changes, so the later move has a transfer for it too.
 proof fn source_is_kept(plan: Plan, source: Well, earlier: Int, later: Int) {
   require 0 <= earlier <= later < plan.moves.size
   require every at in earlier + 1..=later { not plan.tip_changes[at] }

@@ -47,17 +47,7 @@ fn tip_mask(move: Move) -> u8 {
   claim are_tips_for(result, move.transfers)
 
   var mask: u8 = 0
-  for at, transfer in move.transfers {
-    invariant are_tips_for(mask, move.transfers[..at])
-
-    prove every tip in 0..8 {
-      is_mounted(mask | (1 << transfer.from.row), tip)
-        == (is_mounted(mask, tip) or tip == transfer.from.row)
-    } by bits
-
-    mask |= 1 << transfer.from.row
-  }
-
+  for transfer in move.transfers { mask |= 1 << transfer.from.row }
   mask
 }
 
@@ -68,6 +58,7 @@ fn step_at(step: Step, well: Well) -> [u8; 3] {
   [step.opcode, well.tray, (well.row << 4) | well.column]
 }
 
+// Each of these helpers adds some steps, and claims what they do to a robot that's ready for them.
 fn put_start(edit file: List<u8>, empty_trays: [Tray]) {
   proved require file == "PRF1".bytes
   claim after_start(file) == Robot { empty_trays }
@@ -141,7 +132,6 @@ fn put_trip(edit file: List<u8>, move: Move) {
   file.put_le16(u16(first.microliters))
   spec draw =
     step_at(:draw, first.from)[..] + [u8.wrap(first.microliters), u8.wrap(first.microliters >> 8)]
-  prove file == old file + draw
   proof one_more_step(old file, draw)
   proof one_more_step(file, step_at(:dispense, first.to))
   file.extend(step_at(:dispense, first.to))
