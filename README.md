@@ -26,16 +26,32 @@ Trays are 1 to 255, wells are A1 to H12, and volumes are 1 to 65535 whole microl
 The exit code is 1 for a mistake in the worklist, 2 for a wrong command line or a worklist that can't be read, 3 if output can't be written, and 4 if the new file fails the comparison.
 
 ## What's proved
-For every worklist, once it has been read, the planned moves keep these rules (src/plan.stet):
-- Each well receives exactly the microliters that were asked for from each source.
-- No well is drawn from until its earlier additions are complete, and none is added to until its earlier draws and additions are.
-- A tip enters a source only if it has touched nothing but that well and liquid that came from it alone.
-- The transfers of a move line up with the head, each has its own tip, and none is above 200 µl.
+**Reading** (src/worklist.stet). A worklist that's accepted gives just the empty trays and transfers that its lines spell out. No transfer is lost, repeated or out of order, and none draws more than a well that started empty holds by then. A line that's well formed is never called malformed.
 
-It's also proved that the command saves nothing but the bytes that were packed for the worklist that you named, after they've passed the comparison with that same worklist, and only under the run file's name (src/main.stet).
+**The run file** (src/rules.stet). For every worklist, the robot accepts the bytes that are packed, and as it follows them:
+- Each well receives exactly the microliters that were asked for from each source.
+- A tip enters a source only if it has touched nothing but that well and liquid that came from it alone.
+- No tip holds more than 200 µl.
+
+**The moves** (src/plan.stet). The bytes make the planned moves in order, each with just the tips over its sources' rows (src/run_file.stet), and in those moves:
+- No well is drawn from until its earlier additions are complete, and none is added to until its earlier draws and additions are.
+- A transfer is left out of an earlier move that it lines up with only if it has to wait for that move, or for one between the two. A part of a split volume counts as a transfer here. This may not give the fewest moves.
+- Tips are kept whenever the rule in NOTES.md allows it.
+
+**Saving** (src/main.stet). The command saves nothing but the bytes that were packed for the worklist that you named, after they've passed the comparison with that same worklist, and only under the run file's name.
+
+### Where the proofs stop
+- "The robot" is src/robot.stet, which restates legacy/runfile.h. It's tested against the C reader, but not against an instrument, and it shares the assumptions in NOTES.md.
+- What a line means is stated in src/notation.stet, which relies on Stet's library to find lines, words and digits.
+- A tray that the worklist calls empty is taken to be so.
+- The claims are about runs that finish. They don't rule out a crash, such as from running out of memory.
 
 ## What's checked on every run
-The old reader follows both files. Each well has to receive the same microliters from each source, in the same order, and at the same point in both wells' histories. The new file has to declare just the worklist's empty trays, and no tip in it may carry anything over or hold too much.
+The old reader follows both files. Each well has to receive the same microliters from each source, in the same order, and at the same point in both wells' histories. The new file has to declare just the worklist's empty trays, and no tip in it may carry anything over or hold too much. It's proved that the comparison passes only if the reader reports all of that, but not that the reader is right.
 
 ## What's only tested
-Reading the worklist, packing the moves into bytes, the report, saving all or nothing, and all of the C code. So is that aligned transfers do get combined: each joins the first move that it safely can, which may not give the fewest moves. src/model.tests runs generated worklists against a model that mixes real liquid, and test/large.sh runs one of nearly a million transfers.
+- All of the C code, and so that the old writer's file does what the worklist asks. src/robot.tests sets the reader beside the robot of the proofs, on good and bad files. test/sanitizers.sh runs the C under ASan and UBSan on 20,000 generated files, most of them damaged, and is skipped if the compiler has no sanitizers.
+- That a good worklist passes the comparison and does get saved, and that passing means the same mixtures. src/model.tests runs generated worklists against a model that mixes real liquid, and test/large.sh runs one of nearly a million transfers.
+- That the parts of a split volume are even, and that a protocol takes no more moves for eight rows than for one.
+- That a comment can't hide lines that end with a lone CR, and which line and problem a refusal names.
+- The report, the exit codes, and saving all or nothing.
