@@ -85,6 +85,13 @@ test "the reader counts the draws of a tip that has touched another well's liqui
   expect read_with_one_tip([trip(1, 2), [5, 2, 1], trip(3, 2), trip(3, 4)], [2, 4]).carryovers == 1
 }
 
+test "the reader counts a tip that takes a source's earlier contents back into it" {
+  // Tray 2 gets some of tray 1's sample before tray 3's is added to that, and some after.
+  (change, before) = ([u8(5), 2, 1], [trip(1, 2), [5, 2, 1], trip(3, 1)].join([]))
+  expect read_with_one_tip([before, change, trip(1, 2), trip(1, 4)], [2, 4]).carryovers == 1
+  expect read_with_one_tip([before, change, trip(1, 4), trip(1, 2)], [2, 4]).carryovers == 0
+}
+
 fn problem_with(file: [u8]) -> Text {
   _ = Legacy.read(file) catch e { return "{e.offset}: {e.problem}" }
   "none"

@@ -28,6 +28,17 @@ test "a tip isn't reused after a well that has held another source's liquid" {
     == [true, true, true, true]
 }
 
+test "a tip isn't reused after a well that holds what its source used to hold" {
+  // 2:A1 passes one sample on to 3:A1, and is then filled with another.
+  refilled = "empty 2, empty 3, 1:A1 -> 2:A1 100, 2:A1 -> 3:A1 100, 1:B1 -> 2:A1 200"
+  expect changes_for("{refilled}, 2:A1 -> 3:A1 50, 2:A1 -> 3:A2 50, 2:A1 -> 3:A3 50")
+    == [true, true, true, true, true, false]
+
+  // 3:A1 keeps some of 1:A1 from before it was diluted.
+  diluted = "empty 3, 1:A1 -> 3:A1 100, 2:A1 -> 1:A1 200"
+  expect changes_for("{diluted}, 1:A1 -> 3:A1 5, 1:A1 -> 3:A2 5") == [true, true, true, true]
+}
+
 test "all of the tips change if one of them has to" {
   two_moves = "1:A1 -> 2:A1 5, 1:B1 -> 2:B1 5, 1:A1 -> 2:A2 5, 1:B1 -> 2:B2 5"
   expect changes_for("empty 2, {two_moves}") == [true, false]
