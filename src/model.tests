@@ -1,5 +1,5 @@
 // A slow model of real liquid, written from SPEC.md. It knows nothing of routes or portions: it
-// mixes what's in each well, and keeps the set of samples that each well and tip has touched.
+// mixes what's in each well, and keeps the samples and mixtures that each well and tip has touched.
 import random
 import ./comparison { compare }
 import ./plan { Plan }
@@ -48,7 +48,19 @@ fn Bench.pour(edit self, from: Place, to: Place, liquid: Liquid) {
   @received.get_or_insert((from, to), 0) += liquid.volume
 }
 
-data Tip { offset: Int, source: Place? = none, liquid: Liquid = Liquid {} }
+fn Liquid.share_of(self, sample: Place) -> F64 { (@amounts.get(sample) else 0.0) / F64(@volume) }
+
+// This only allows for rounding in the model's floats.
+fn is_same_mixture(a: Liquid, b: Liquid) -> Bool {
+  a.touched.union(b.touched).all(sample => (a.share_of(sample) - b.share_of(sample)).abs() < 1e-9)
+}
+
+data Tip {
+  offset: Int,
+  source: Place? = none,
+  liquid: Liquid = Liquid {},
+  wetted_by: List<Liquid> = [],  // all that it has held or dipped into
+}
 
 fn place_under(tip: Tip, step: [u8]) -> Place {
   Place { tray: step[1], row: Int(step[2] / 16) + tip.offset, column: step[2] % 16 }
@@ -71,13 +83,16 @@ fn bench_after(file: [u8]) -> Bench {
         expect volume <= 200
         expect tip.source is none or tip.source == source
         expect bench.liquid(source).touched.has_all(tip.liquid.touched)
+        expect tip.wetted_by.all(liquid => is_same_mixture(liquid, bench.liquid(source)))
         tip.source = source
         tip.liquid = bench.draw(source, volume)
+        tip.wetted_by.push(tip.liquid)
       }
       4 => for edit tip in tips {
         target = place_under(tip, step)
         bench.pour(tip.source else panic("a tip draws first"), target, tip.liquid)
         tip.liquid.touched.add_all(bench.liquid(target).touched)
+        tip.wetted_by.push(bench.liquid(target))
       }
       else => tips.clear()
     }
@@ -133,11 +148,23 @@ fn expect_same_contents(actual: Bench, expected: Bench) {
   }
 }
 
+// Uses one well of each of four trays, so that sources are drained, refilled and drawn from again.
+fn crowded_requests(edit rng: random.Rng) -> List<Request> {
+  requests = List.filled_by(rng.below(16), _ => Request {
+    from: Place { tray: 1 + rng.below(4), row: 0, column: 0 },
+    to: Place { tray: 1 + rng.below(4), row: 0, column: 0 },
+    volume: [100, 300, 300][rng.below(3)],
+  })
+
+  requests.filter(request => request.from != request.to)
+}
+
 test "a run file leaves what making each transfer by hand would" (seed: u64) {
   var rng = random.new(seed)
   var expected = Bench { empty_trays: [2, 3].filter(_ => rng.below(4) > 0) }
   var text = expected.empty_trays.map(tray => "empty {tray}\n").join("")
-  for request in random_requests(edit rng) {
+  requests = if each(true, false) { random_requests(edit rng) } else { crowded_requests(edit rng) }
+  for request in requests {
     // A worklist that draws more than a well holds is refused, which worklist.tests covers.
     if request.volume > expected.liquid(request.from).volume { continue }
     expected.make(request)

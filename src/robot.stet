@@ -137,8 +137,21 @@ pub spec fn is_filled_only_from(trips: [Trip], source: Place, well: Place) -> Bo
   }
 }
 
+pub spec fn fills(trip: Trip, well: Place) -> Bool {
+  any tip in 0..8 {
+    is_mounted(trip.tips, tip) and under(trip.tips, trip.to, tip) == well
+  }
+}
+
+// In these trips, nothing is added to the source once the well has begun to be filled.
+pub spec fn is_source_unchanged(trips: [Trip], source: Place, well: Place) -> Bool {
+  every later in 0..trips.size, earlier in 0..=later {
+    not (fills(trips[earlier], well) and fills(trips[later], source))
+  }
+}
+
 // The tip goes back to the same source in the later trip, and the well that it dispensed into in
-// the earlier one had never held anything but liquid from that source.
+// the earlier one had never held anything but the liquid that's in that source now.
 pub spec fn is_fit_to_reuse(
   trips: [Trip],
   empty_trays: [u8],
@@ -154,9 +167,10 @@ pub spec fn is_fit_to_reuse(
   under(second.tips, second.from, tip) == source
     and empty_trays.any(tray => tray == target.tray)
     and is_filled_only_from(trips[..earlier + 1], source, target)
+    and is_source_unchanged(trips[..earlier + 1], source, target)
 }
 
-// No tip takes anything into a source but that source's own liquid.
+// No tip takes anything into a source but the liquid that's already in it.
 pub spec fn keeps_samples_apart(trips: [Trip], empty_trays: [u8]) -> Bool {
   every later in 0..trips.size, earlier in 0..later, tip in 0..8 {
     are_tips_kept = every at in earlier + 1..=later { not trips[at].has_new_tips }
