@@ -21,7 +21,7 @@ SPEC.md doesn't describe the robot. These are the answers that the program assum
 - Draws from one well may change order if nothing is added to it between them.
 - Transfers line up if they have the same volume, the same source column and the same target column, and shift by the same number of rows. Gaps are allowed.
 - A large volume is split into the fewest parts that fit, which differ by at most 1 µl. The old writer doesn't split, so its file is only for comparing, and is never saved.
-- Tips are kept only if the next move draws from exactly the same wells, and each well that they just dispensed into started empty and has never received from another source. Otherwise all of them change, even between the parts of one transfer.
+- Tips are kept only if the next move draws from exactly the same wells, and each well that they just dispensed into holds the same liquid as its source. That means that it started empty and has never received from another source, and that nothing has been added to its source since it first received from it. Otherwise all of them change, even between the parts of one transfer.
 - A well that has been drained still counts as having traces of what it held.
 - A worklist is refused at its first malformed line. It's also refused for a transfer from a well to itself, an `empty` line after a transfer, or a draw of more than a well that started empty holds by then.
 - Lines end with LF or CR LF. A comment that goes on after a lone CR is refused, since it could hide transfers.

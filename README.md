@@ -30,7 +30,7 @@ The exit code is 1 for a mistake in the worklist, 2 for a wrong command line or 
 
 **The run file** (src/rules.stet). For every worklist, the robot accepts the bytes that are packed, and as it follows them:
 - Each well receives exactly the microliters that were asked for from each source.
-- A tip enters a source only if it has touched nothing but that well and liquid that came from it alone.
+- A tip enters a source only if it has touched nothing but that well, and liquid that came from it alone since it was last added to.
 - No tip holds more than 200 µl.
 
 **The moves** (src/plan.stet). The bytes make the planned moves in order, each with just the tips over its sources' rows (src/run_file.stet), and in those moves:

@@ -10,12 +10,12 @@ typedef struct {
   int64_t received, given;
   run_portion *portions;
   size_t portion_count, capacity;
-  bool has_several_sources;
+  bool is_mixed; /* It has received from several sources, or from one that changed in between. */
 } well_state;
 
 typedef struct {
   bool is_used;       /* It has drawn, from `source`. */
-  bool is_soiled;     /* It has touched liquid that didn't come from `source`. */
+  bool is_soiled;     /* It has touched liquid that may differ from what's in `source`. */
   run_well source;
   int64_t source_had_received;
 } tip_state;
@@ -55,10 +55,9 @@ static void add_portion(well_state *well, run_portion portion) {
   well->received += portion.microliters;
   if (well->portion_count > 0) {
     run_portion *last = &well->portions[well->portion_count - 1];
-    if (!is_same_well(last->from, portion.from)) {
-      well->has_several_sources = true;
-    } else if (last->source_had_received == portion.source_had_received &&
-               last->target_had_given == portion.target_had_given) {
+    if (!is_same_well(last->from, portion.from) || last->source_had_received != portion.source_had_received) {
+      well->is_mixed = true;
+    } else if (last->target_had_given == portion.target_had_given) {
       last->microliters += portion.microliters;
       return;
     }
@@ -100,7 +99,8 @@ static const char *draw(robot_state *robot, const uint8_t *operands) {
     if (!(robot->mounted >> at & 1)) continue;
     tip_state *tip = &robot->tips[at];
     well_state *well = state_of(robot, under[at]);
-    if (tip->is_used && !is_same_well(tip->source, under[at])) tip->is_soiled = true;
+    bool is_same_liquid = is_same_well(tip->source, under[at]) && tip->source_had_received == well->received;
+    if (tip->is_used && !is_same_liquid) tip->is_soiled = true;
     if (tip->is_soiled) robot->tally.carryovers++;
     tip->is_used = true;
     tip->source = under[at];
@@ -124,7 +124,7 @@ static const char *dispense(robot_state *robot, const uint8_t *operands) {
     tip_state *tip = &robot->tips[at];
     well_state *well = state_of(robot, under[at]);
     add_portion(well, (run_portion){under[at], tip->source, robot->held, tip->source_had_received, well->given});
-    if (well->has_several_sources || !robot->tally.starts_empty[under[at].tray]) tip->is_soiled = true;
+    if (well->is_mixed || !robot->tally.starts_empty[under[at].tray]) tip->is_soiled = true;
   }
 
   robot->held = 0;

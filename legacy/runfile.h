@@ -56,7 +56,7 @@ typedef struct {
   int64_t moves;         /* How many times the head drew liquid. */
   int64_t tips;          /* How many tips it used. */
   int64_t largest_draw;  /* The most that one tip held. */
-  int64_t carryovers;    /* How many times a tip drew after touching liquid from another well. */
+  int64_t carryovers;    /* How many times a tip drew after touching any liquid but the one it drew. */
 } run_tally;
 
 /* The reader. It follows a file as the robot would. On success it returns NULL, and the caller

@@ -18,7 +18,7 @@ pub data Tally {
   moves: Int,
   tips: Int,
   largest_draw: Int,
-  carryovers: Int,  // how many times a tip drew after touching liquid from another well
+  carryovers: Int,  // how many times a tip drew after touching any liquid but the one it drew
 }
 
 pub data BadFile { offset: Size, problem: Text }

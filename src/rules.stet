@@ -3,10 +3,11 @@
 import ./moves { Move, moved }
 import ./plan { Plan }
 import ./robot {
-  Place, Robot, Trip, after_file, carries, is_filled_only_from, is_fit_to_reuse, is_mounted,
-  keeps_samples_apart, place_of, received, under,
+  Place, Robot, Trip, after_file, carries, fills, is_source_unchanged, is_filled_only_from,
+  is_fit_to_reuse, is_mounted, keeps_samples_apart, place_of, received, under,
 }
 import ./run_file { encode, has_followed, makes }
+import ./tips { adds_to }
 import ./worklist { Transfer, Well, Worklist, delivered }
 
 pub proof fn run_file_keeps_the_rules(worklist: Worklist) {
@@ -82,6 +83,12 @@ proof fn tip_stays_clean(robot: Robot, plan: Plan, tip: Int, earlier: Int, later
   prove plan.empty_trays.has(first.to.tray)
 
   filled_only_from(robot.trips[..earlier + 1], plan.moves[..earlier + 1], first.from, first.to)
+  source_stays_unchanged(
+    robot.trips[..earlier + 1],
+    plan.moves[..earlier + 1],
+    first.from,
+    first.to,
+  )
 }
 
 // A tip is never left idle between changes, so the later move has a transfer for it too.
@@ -102,4 +109,18 @@ proof fn filled_only_from(trips: [Trip], moves: [Move], source: Well, well: Well
   }
 
   claim is_filled_only_from(trips, place_of(source), place_of(well))
+}
+
+proof fn source_stays_unchanged(trips: [Trip], moves: [Move], source: Well, well: Well) {
+  require trips.size == moves.size
+  require every at in 0..trips.size { makes(trips[at], moves[at]) }
+  require every later in 0..moves.size, earlier in 0..=later {
+    not (adds_to(moves[earlier], well) and adds_to(moves[later], source))
+  }
+
+  claim is_source_unchanged(trips, place_of(source), place_of(well))
+
+  prove every at in 0..trips.size, any_well: Well {
+    if fills(trips[at], place_of(any_well)) { adds_to(moves[at], any_well) }
+  }
 }

@@ -3,16 +3,25 @@
 import ./moves { Move }
 import ./worklist { Transfer, Tray, Well }
 
-// After these moves, the transfer's target has never held anything but liquid from its source.
-spec fn is_unmixed(transfer: Transfer, done: [Move], empty_trays: [Tray]) -> Bool {
-  empty_trays.has(transfer.to.tray) and every move in done {
-    every other in move.transfers {
-      if other.to == transfer.to { other.from == transfer.from }
-    }
-  }
+pub spec fn adds_to(move: Move, well: Well) -> Bool {
+  any transfer in move.transfers { transfer.to == well }
 }
 
-// Before a tip enters a source, it has touched only that well, and liquid that came from it alone.
+// After these moves, the transfer's target has never held anything but the liquid that's in its
+// source now. It has had no other source, and this one hasn't changed since it began to fill it.
+spec fn is_unmixed(transfer: Transfer, done: [Move], empty_trays: [Tray]) -> Bool {
+  empty_trays.has(transfer.to.tray)
+    and (every move in done {
+      every other in move.transfers {
+        if other.to == transfer.to { other.from == transfer.from }
+      }
+    })
+    and every later in 0..done.size, earlier in 0..=later {
+      not (adds_to(done[earlier], transfer.to) and adds_to(done[later], transfer.from))
+    }
+}
+
+// Before a tip enters a source, it has touched only that well, and the same liquid in other wells.
 pub spec fn has_no_carryover(moves: [Move], changes: [Bool], empty_trays: [Tray]) -> Bool {
   changes.size == moves.size and every later in 0..moves.size {
     every earlier in 0..later {
@@ -75,12 +84,50 @@ fn record(edit origins: Map<Well, Origin>, transfers: [Transfer]) {
   }
 }
 
+// The positions of the first and the last move that added to a well.
+data Span { first: Int, last: Int }
+
+spec fn are_spans_of(spans: Map<Well, Span>, done: [Move]) -> Bool {
+  (every well, span in spans {
+    0 <= span.first <= span.last < done.size
+      and adds_to(done[span.first], well)
+      and adds_to(done[span.last], well)
+  })
+    and every at in 0..done.size, well: Well {
+      if adds_to(done[at], well) {
+        spans.get(well) is some(span) and span.first <= at <= span.last
+      }
+    }
+}
+
+fn extend_spans(edit spans: Map<Well, Span>, move: Move, at: Int) {
+  claim every well: Well {
+    spans.get(well)
+      == if adds_to(move, well) {
+        some(Span { first: (old spans).get(well)?.first else at, last: at })
+      } else {
+        (old spans).get(well)
+      }
+  }
+
+  for transfer in move.transfers {
+    spans.get_or_insert(transfer.to, Span { first: at, last: at }).last = at
+  }
+}
+
+// The source got its last addition before the target got its first.
+fn is_source_unchanged(spans: Map<Well, Span>, transfer: Transfer) -> Bool {
+  source = spans.get(transfer.from) else return true
+  source.last < spans[transfer.to].first
+}
+
 // Says for each move whether it needs new tips.
 pub fn changes(moves: [Move], empty_trays: [Tray]) -> List<Bool> {
   claim has_no_carryover(moves, result, empty_trays)
   claim every at in 0..moves.size { result[at] != may_keep_tips(moves, at, empty_trays) }
 
-  var needs_change = List<Bool>(), origins = Map<Well, Origin>(), are_clean = false
+  var needs_change = List<Bool>(), are_clean = false
+  var origins = Map<Well, Origin>(), spans = Map<Well, Span>()
   for at, move in moves {
     invariant every well: Well, source: Well {
       is_only_from(origins, well, source) == every done in moves[..at] {
@@ -90,6 +137,7 @@ pub fn changes(moves: [Move], empty_trays: [Tray]) -> List<Bool> {
       }
     }
 
+    invariant are_spans_of(spans, moves[..at])
     invariant are_clean
       == (at > 0 and every transfer in moves[at - 1].transfers {
         is_unmixed(transfer, moves[..at], empty_trays)
@@ -102,8 +150,11 @@ pub fn changes(moves: [Move], empty_trays: [Tray]) -> List<Bool> {
 
     needs_change.push(not (are_clean and have_same_sources(moves[at - 1], move)))
     record(edit origins, move.transfers)
+    extend_spans(edit spans, move, at)
     are_clean = move.transfers.all(transfer => {
-      empty_trays.has(transfer.to.tray) and origins[transfer.to] == :only(transfer.from)
+      empty_trays.has(transfer.to.tray)
+        and origins[transfer.to] == :only(transfer.from)
+        and is_source_unchanged(spans, transfer)
     })
   }
 
