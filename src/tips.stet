@@ -43,6 +43,12 @@ fn draws_from(move: Move, well: Well) -> Bool {
 
 // All mounted tips go down together, so a move can't leave one of them idle.
 fn have_same_sources(a: Move, b: Move) -> Bool {
+  // may_keep_tips calls this too, so only this claim would notice a slip here.
+  claim result == every well: Well {
+    (any transfer in a.transfers { transfer.from == well })
+      == any transfer in b.transfers { transfer.from == well }
+  }
+
   a.transfers.all(transfer => draws_from(b, transfer.from))
     and b.transfers.all(transfer => draws_from(a, transfer.from))
 }
