@@ -164,6 +164,13 @@ pub fn Worklist.parse(text: Str) -> Worklist {
     is_reading_of(all_lines, result.empty_trays, result.transfers)
   }
 
+  // A tray that's called empty after a transfer might not have been empty for it.
+  claim if succeeds {
+    every at, line in all_lines, transfer in result.transfers, tray: Tray {
+      if declares_empty(line, tray) { at + 1 < transfer.line }
+    }
+  }
+
   // A line is only refused for a reason. check_volumes says when a source has too little.
   claim if fails BadLine { line, problem } {
     1 <= line <= all_lines.size and match problem {
@@ -179,6 +186,9 @@ pub fn Worklist.parse(text: Str) -> Worklist {
   lines = text.trim_prefix("\u{feff}").lines()
   for index, entry_text in lines {
     invariant is_reading_of(lines[..index], empty_trays, transfers)
+    invariant every at, done in lines[..index], transfer in transfers, tray: Tray {
+      if declares_empty(done, tray) { at + 1 < transfer.line }
+    }
 
     line = index + 1
     entry = parse_entry(entry_text, line) catch problem { fail BadLine { line, problem } }
