@@ -87,6 +87,11 @@ test "transfers aren't lost in a comment if lines end with a lone CR" {
   expect refusal("# Nothing follows these.\r\r\n#\r") is none
 }
 
+test "transfers aren't lost in a comment if lines end with a word processor's break" {
+  mark = each("\u{b}", "\u{2028}")
+  expect refusal("1:A1 -> 2:A1 50 # first{mark}1:B1 -> 2:B1 50\n") == (1, :lone_return)
+}
+
 test "a well that starts empty can give only what it has received so far" {
   start = "empty 2\n1:A1 -> 2:A1 50\n2:A1 -> 3:A1 30\n"
   expect refusal(start + "2:A1 -> 3:A2 20") is none
