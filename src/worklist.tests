@@ -1,3 +1,5 @@
+import extra/ucd/breaks
+
 test "a worklist has empty trays, transfers, comments and blank lines" {
   worklist = Worklist.parse("\u{feff}empty 2\r\nempty 2\n\n# Buffer\n\t1:a01  -> 2:H12 50 # last")
   from = Well { tray: 1, row: 0, column: 0 }
@@ -90,6 +92,23 @@ test "transfers aren't lost in a comment if lines end with a lone CR" {
 test "transfers aren't lost in a comment if lines end with a word processor's break" {
   mark = each("\u{b}", "\u{2028}")
   expect refusal("1:A1 -> 2:A1 50 # first{mark}1:B1 -> 2:B1 50\n") == (1, :lone_return)
+}
+
+// Unicode's rules for laying out text decide this, and not the parser's own list.
+fn starts_a_new_line(mark: Char) -> Bool {
+  text = "a{mark}b"
+  breaks.line_segments(text).any(part => part.break_kind == :mandatory and not part.text.has('b'))
+}
+
+test "a comment is refused just if it hides what Unicode puts on a new line" {
+  for code in 0..0x1_0000 {
+    mark = Char.of(u32(code)) else continue
+    if mark == '\n' { continue }
+
+    expected = if starts_a_new_line(mark) { some((1, Problem.lone_return)) } else { none }
+    expect refusal("1:A1 -> 2:A1 5 # first{mark}1:B1 -> 2:B1 5") == expected
+    expect refusal("1:A1 -> 2:A1 5 # last{mark} \n") is none
+  }
 }
 
 test "a well that starts empty can give only what it has received so far" {
