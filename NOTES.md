@@ -24,6 +24,6 @@ SPEC.md doesn't describe the robot. These are the answers that the program assum
 - Tips are kept only if the next move draws from exactly the same wells, and each well that they just dispensed into holds the same liquid as its source. That means that it started empty and has never received from another source, and that nothing has been added to its source since it first received from it. Otherwise all of them change, even between the parts of one transfer.
 - A well that has been drained still counts as having traces of what it held.
 - A worklist is refused at its first malformed line. It's also refused for a transfer from a well to itself, an `empty` line after a transfer, or a draw of more than a well that started empty holds by then.
-- Lines end with LF or CR LF. A comment that goes on after a lone CR is refused, since it could hide transfers.
+- Lines end with LF or CR LF. A comment that goes on after any other line break (a lone CR, VT, FF, NEL, U+2028 or U+2029) is refused, since it could hide transfers.
 - A worklist is UTF-8, and a row's letter may be in either case. One with no transfers gives a run with no moves.
 - The run file replaces any file of that name, unless that's the worklist.

@@ -53,5 +53,5 @@ The old reader follows both files. Each well has to receive the same microliters
 - All of the C code, and so that the old writer's file does what the worklist asks. src/robot.tests sets the reader beside the robot of the proofs, on good and bad files. test/sanitizers.sh runs the C under ASan and UBSan on 20,000 generated files, most of them damaged, and is skipped if the compiler has no sanitizers.
 - That a good worklist passes the comparison and does get saved, and that passing means the same mixtures. src/model.tests runs generated worklists against a model that mixes real liquid, and test/large.sh runs one of nearly a million transfers.
 - That the parts of a split volume are even, and that a protocol takes no more moves for eight rows than for one.
-- That a comment can't hide lines that end with a lone CR, and which line and problem a refusal names.
+- That a comment can't hide lines that end with a lone CR or another of Unicode's line breaks, and which line and problem a refusal names.
 - The report, the exit codes, and saving all or nothing.

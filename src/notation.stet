@@ -5,6 +5,16 @@ import ./worklist { Transfer, Tray, Well }
 // A comment runs from # to the end of the line.
 pub spec fn words_of(line: [u8]) -> List<List<u8>> { line[..line.find_or_end('#')].word_list() }
 
+// CR, VT, FF, NEL, or Unicode's separator of lines or paragraphs.
+pub spec fn has_line_break(line: [u8]) -> Bool {
+  line.contains("\r".bytes)
+    or line.contains("\u{b}".bytes)
+    or line.contains("\u{c}".bytes)
+    or line.contains("\u{85}".bytes)
+    or line.contains("\u{2028}".bytes)
+    or line.contains("\u{2029}".bytes)
+}
+
 pub spec fn spells_number(word: [u8], number: Int) -> Bool {
   word.parse_digits(10) is some(value) and value == number
 }

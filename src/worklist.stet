@@ -1,6 +1,7 @@
 // What the user asks the robot to do: a list of transfers between wells.
 import ./notation {
-  asks_for, declares_empty, is_blank, is_malformed, is_reading_of, spells_number, spells_well,
+  asks_for, declares_empty, has_line_break, is_blank, is_malformed, is_reading_of, spells_number,
+  spells_well,
 }
 
 // A run file has one byte for a tray's number, and two for a volume.
@@ -61,7 +62,7 @@ spec fn never_runs_dry(empty_trays: [Tray], transfers: [Transfer]) -> Bool {
 
 pub table Problem | message: LogLine {
   bad_line        | "expected a transfer such as '1:A1 -> 2:B3 50', or 'empty' and a tray"
-  lone_return     | "a comment has a carriage return inside it, but lines have to end with LF or CR LF"
+  hidden_line     | "a comment has a line break inside it, but lines have to end with LF or CR LF"
   bad_tray        | "a tray is a number from 1 to 255"
   bad_well        | "a well is a tray and a place from A1 to H12, such as 2:B3"
   bad_volume      | "a volume is a whole number of microliters from 1 to 65535"
@@ -103,6 +104,14 @@ fn parse_volume(word: Str) -> Microliters {
   Microliters.of(number) else fail Problem.bad_volume
 }
 
+// These are Unicode's line breaks, apart from LF.
+const line_breaks: List<Text> = ["\r", "\u{b}", "\u{c}", "\u{85}", "\u{2028}", "\u{2029}"]
+
+// An editor may show what follows one of them as another line, which the comment would swallow.
+fn hides_a_line(remark: Str) -> Bool {
+  line_breaks.any(mark => remark.cut_text(mark).1 is some(rest) and not rest.is_blank())
+}
+
 type Entry = blank | empty(Tray) | transfer(Transfer)
 
 fn parse_entry(text: Str, line: Int) -> Entry {
@@ -114,13 +123,11 @@ fn parse_entry(text: Str, line: Int) -> Entry {
     }
   }
 
-  claim if fails Problem.lone_return { text.has('\r') } else if fails { is_malformed(text) }
+  claim if fails Problem.hidden_line { has_line_break(text) } else if fails { is_malformed(text) }
   claim not fails Problem.late_empty and not fails Problem.too_little
 
   (content, comment) = text.cut('#')
-
-  // An editor shows what follows a lone CR as another line, which the comment would swallow.
-  if comment is some(remark) and remark.trim_end().has('\r') { fail Problem.lone_return }
+  if comment is some(remark) and hides_a_line(remark) { fail Problem.hidden_line }
 
   match content.words().list() {
     [] => :blank
@@ -174,7 +181,7 @@ pub fn Worklist.parse(text: Str) -> Worklist {
   // A line is only refused for a reason. check_volumes says when a source has too little.
   claim if fails BadLine { line, problem } {
     1 <= line <= all_lines.size and match problem {
-      :lone_return => all_lines[line - 1].has('\r')
+      :hidden_line => has_line_break(all_lines[line - 1])
       :late_empty => (any tray: Tray { declares_empty(all_lines[line - 1], tray) })
         and any earlier in all_lines[..line - 1], transfer: Transfer { asks_for(earlier, transfer) }
       :too_little => any transfer: Transfer { asks_for(all_lines[line - 1], transfer) }

@@ -83,15 +83,15 @@ test refusal {
 }
 
 test "transfers aren't lost in a comment if lines end with a lone CR" {
-  expect refusal("# Plate 1\r1:A1 -> 2:A1 50\r") == (1, :lone_return)
-  expect refusal("\n1:A1 -> 2:A1 50 #\r1:B1 -> 2:B1 50") == (2, :lone_return)
+  expect refusal("# Plate 1\r1:A1 -> 2:A1 50\r") == (1, :hidden_line)
+  expect refusal("\n1:A1 -> 2:A1 50 #\r1:B1 -> 2:B1 50") == (2, :hidden_line)
   expect refusal("1:A1 -> 2:A1 50\r1:B1 -> 2:B1 50") == (1, :bad_line)
   expect refusal("# Nothing follows these.\r\r\n#\r") is none
 }
 
 test "transfers aren't lost in a comment if lines end with a word processor's break" {
   mark = each("\u{b}", "\u{2028}")
-  expect refusal("1:A1 -> 2:A1 50 # first{mark}1:B1 -> 2:B1 50\n") == (1, :lone_return)
+  expect refusal("1:A1 -> 2:A1 50 # first{mark}1:B1 -> 2:B1 50\n") == (1, :hidden_line)
 }
 
 // Unicode's rules for laying out text decide this, and not the parser's own list.
@@ -105,7 +105,7 @@ test "a comment is refused just if it hides what Unicode puts on a new line" {
     mark = Char.of(u32(code)) else continue
     if mark == '\n' { continue }
 
-    expected = if starts_a_new_line(mark) { some((1, Problem.lone_return)) } else { none }
+    expected = if starts_a_new_line(mark) { some((1, Problem.hidden_line)) } else { none }
     expect refusal("1:A1 -> 2:A1 5 # first{mark}1:B1 -> 2:B1 5") == expected
     expect refusal("1:A1 -> 2:A1 5 # last{mark} \n") is none
   }
