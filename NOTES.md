@@ -26,4 +26,4 @@ SPEC.md doesn't describe the robot. These are the answers that the program assum
 - A worklist is refused at its first malformed line. It's also refused for a transfer from a well to itself, an `empty` line after a transfer, or a draw of more than a well that started empty holds by then.
 - Lines end with LF or CR LF. A comment that goes on after any other line break (a lone CR, VT, FF, NEL, U+2028 or U+2029) is refused, since it could hide transfers.
 - A worklist is UTF-8, and a row's letter may be in either case. One with no transfers gives a run with no moves.
-- The run file replaces any file of that name, unless that's the worklist.
+- The run file replaces any file of that name, unless that's the worklist, or the file or pipe that the report is printed to. Those are refused with exit code 2.

@@ -38,7 +38,7 @@ claim before io.save(path, _, _) {
   }
 }
 
-claim never uses files except [io.is_same_file, io.read_text, io.save]
+claim never uses files except [io.is_same_file, io.read_text, io.save, io.stat]
 
 // Writes a run file for an eight-tip head, and compares it with the old writer's.
 data Options {
@@ -65,6 +65,11 @@ fn read_worklist(path: Path) -> Worklist {
   }
 }
 
+// A device such as /dev/null keeps nothing, so the run file and the report may both go there.
+fn is_shared_with_report(path: Path) -> Bool {
+  io.stat(path)?.kind != :char_device and io.is_same_file(path, "/dev/stdout")
+}
+
 fn run(options: Options) {
   (input, output) = (options.worklist.path(), options.run_file.path())
   worklist = read_worklist(input)
@@ -76,6 +81,13 @@ fn run(options: Options) {
   {
     if io.is_same_file(input, output) {
       fail Failure { cause: :bad_operand, message: "the run file would replace the worklist" }
+    }
+
+    if is_shared_with_report(output) {
+      fail Failure {
+        cause: :bad_operand,
+        message: "the run file is standard output, where the report goes",
+      }
     }
 
     io.save(output, file)
