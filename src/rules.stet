@@ -80,7 +80,6 @@ proof fn tip_stays_clean(robot: Robot, plan: Plan, tip: Int, earlier: Int, later
   first =
     plan.moves[earlier].transfers.first_where(transfer => transfer.from.row == tip) else return
   source_is_kept(plan, first.from, earlier, later)
-  prove plan.empty_trays.has(first.to.tray)
 
   filled_only_from(robot.trips[..earlier + 1], plan.moves[..earlier + 1], first.from, first.to)
   source_stays_unchanged(
