@@ -9,6 +9,11 @@ SPEC.md doesn't describe the robot. These are the answers that the program assum
 - **How does the head move?** We assume that it's rigid, with one plunger: its tips line up with a column, and all that are mounted go down together and move the same volume. It can pick up any subset of its eight tips.
 - **How large are trays and tips?** We assume 96 wells (A1 to H12) and 200 µl. A well's capacity isn't known, so overflow isn't checked.
 
+These two are the owner's to decide.
+
+- **How hard should it try to combine?** Each transfer joins the first move that it can, and a move is never put off for a later transfer. Filling 96 wells with buffer from one well, and then each with its sample, takes 108 moves if it's listed a step at a time, but 192 if it's listed a well at a time, which is no better than the old writer. Planning in order of what depends on what would give 108 for both, but the run would follow the listed order less closely.
+- **May the run file replace a file that isn't a run file?** It does, so `pipette *.txt` in a folder with two worklists destroys the second. It could refuse a file that has something in it and doesn't begin with PRF1.
+
 ## Rules that must always hold
 1. Every well receives exactly the same whole microliters from each source under both writers.
 2. A well is never drawn from before its earlier additions are complete.

@@ -21,12 +21,14 @@ A worklist has one transfer on each line, in the order that you'd make them by h
     empty 2           # Tray 2 starts empty, so the tips that fill it may be kept.
     1:A1 -> 2:B3 50   # 50 µl from well A1 of tray 1 to well B3 of tray 2
 
+If only some steps line up, list each step for all of its wells before the next step, which can take far fewer moves.
+
 Trays are 1 to 255, wells are A1 to H12, and volumes are 1 to 65535 whole microliters. legacy/runfile.h describes the run file, and NOTES.md lists what's assumed about the robot.
 
-The exit code is 1 for a mistake in the worklist, 2 for a wrong command line or a worklist that can't be read, 3 if output can't be written, and 4 if the new file fails the comparison.
+The exit code is 1 for a mistake in the worklist, 2 for a wrong command line or a worklist that can't be read, 3 if output can't be written, and 4 if the new file fails the comparison. A crash gives 101, or 102 if memory ran out.
 
 ## What's proved
-**Reading** (src/worklist.stet). A worklist that's accepted gives just the empty trays and transfers that its lines spell out. No transfer is lost, repeated or out of order, and none draws more than a well that started empty holds by then. A line that's well formed is never called malformed.
+**Reading** (src/worklist.stet). A worklist that's accepted gives just the empty trays and transfers that its lines spell out. No transfer is lost, repeated or out of order, and none draws more than a well that started empty holds by then. No tray is called empty after a transfer. A line that's well formed is never called malformed.
 
 **The run file** (src/rules.stet). For every worklist, the robot accepts the bytes that are packed, and as it follows them:
 - Each well receives exactly the microliters that were asked for from each source.
@@ -51,7 +53,7 @@ The old reader follows both files. Each well has to receive the same microliters
 
 ## What's only tested
 - All of the C code, and so that the old writer's file does what the worklist asks. src/robot.tests sets the reader beside the robot of the proofs, on good and bad files. test/sanitizers.sh runs the C under ASan and UBSan on 20,000 generated files, most of them damaged, and is skipped if the compiler has no sanitizers.
-- That a good worklist passes the comparison and does get saved, and that passing means the same mixtures. src/model.tests runs generated worklists against a model that mixes real liquid, and test/large.sh runs one of nearly a million transfers.
-- That the parts of a split volume are even, and that a protocol takes no more moves for eight rows than for one.
+- That a good worklist passes the comparison and does get saved, that passing means the same mixtures, and that a kept tip has touched no mixture but its source's. src/model.tests runs generated worklists against a model that mixes real liquid, and test/large.sh runs one of nearly a million transfers.
+- That the parts of a split volume are even, and that a protocol in which each row keeps to its own wells takes no more moves for eight rows than for one.
 - That a comment can't hide lines that end with a lone CR or another of Unicode's line breaks, and which line and problem a refusal names.
-- The report, the exit codes, and saving all or nothing.
+- The report, that it stays out of the run file, the exit codes, and saving all or nothing.
