@@ -1,5 +1,3 @@
-import extra/ucd/breaks
-
 test "a worklist has empty trays, transfers, comments and blank lines" {
   worklist = Worklist.parse("\u{feff}empty 2\r\nempty 2\n\n# Buffer\n\t1:a01  -> 2:H12 50 # last")
   from = Well { tray: 1, row: 0, column: 0 }
@@ -94,11 +92,8 @@ test "transfers aren't lost in a comment if lines end with a word processor's br
   expect refusal("1:A1 -> 2:A1 50 # first{mark}1:B1 -> 2:B1 50\n") == (1, :hidden_line)
 }
 
-// Unicode's rules for laying out text decide this, and not the parser's own list.
-fn starts_a_new_line(mark: Char) -> Bool {
-  text = "a{mark}b"
-  breaks.line_segments(text).any(part => part.break_kind == :mandatory and not part.text.has('b'))
-}
+// These are the classes LF, BK, CR and NL of Unicode's line breaking rules, UAX 14.
+fn starts_a_new_line(mark: Char) -> Bool { Int(mark) is 0x0a..=0x0d | 0x85 | 0x2028 | 0x2029 }
 
 test "a comment is refused just if it hides what Unicode puts on a new line" {
   for code in 0..0x1_0000 {
