@@ -1,18 +1,7 @@
 # Notes
 
 ## Open questions
-SPEC.md doesn't describe the robot. These are the answers that the program assumes, and the instrument maker should confirm them.
-
-- **What's in a run file?** No sample was given, so the format in legacy/runfile.h is this project's own.
-- **Does a tip touch the liquid that it dispenses into?** We assume so, as that's the safe answer. If the robot dispenses from above, the program changes tips more often than it has to.
-- **Which wells hold something at the start?** We assume that every well holds a sample of its own, unless the worklist says that its tray is empty.
-- **How does the head move?** We assume that it's rigid, with one plunger: its tips line up with a column, and all that are mounted go down together and move the same volume. It can pick up any subset of its eight tips.
-- **How large are trays and tips?** We assume 96 wells (A1 to H12) and 200 µl. A well's capacity isn't known, so overflow isn't checked.
-
-These two are the owner's to decide.
-
-- **How hard should it try to combine?** Each transfer joins the first move that it can, and a move is never put off for a later transfer. Filling 96 wells with buffer from one well, and then each with its sample, takes 108 moves if it's listed a step at a time, but 192 if it's listed a well at a time, which is no better than the old writer. Planning in order of what depends on what would give 108 for both, but the run would follow the listed order less closely.
-- **May the run file replace a file that isn't a run file?** It does, so `pipette *.txt` in a folder with two worklists destroys the second. It could refuse a file that has something in it and doesn't begin with PRF1.
+None.
 
 ## Rules that must always hold
 1. Every well receives exactly the same whole microliters from each source under both writers.
@@ -21,8 +10,25 @@ These two are the owner's to decide.
 4. Nothing is added to a well ahead of its turn: the draws and additions that were listed earlier come first.
 5. A tip is never asked to hold more than it can.
 6. A run file is saved only if the old reader finds that it does what the old writer's does, and it's never saved in part.
+7. No worklist takes more moves than its plan as listed does.
+8. A file that has something in it, and doesn't begin as a run file does, is never changed.
+
+"Earlier" and "its turn" go by the order in which the worklist was written, whichever plan is chosen.
 
 ## Other rules
+SPEC.md doesn't describe the robot. These five are settled, since the owner has confirmed them.
+
+- The run file's format is the one in legacy/runfile.h.
+- A tip touches the liquid that it dispenses into.
+- Every well starts with a sample of its own, unless the worklist says that its tray is empty.
+- The head is rigid, with one plunger: its tips line up with a column, and all that are mounted go down together and move the same volume. It can pick up any subset of its eight tips.
+- A tray has 96 wells (A1 to H12), and a tip holds 200 µl. A well's capacity isn't known, so overflow isn't checked.
+
+The rest are about the program.
+
+- A transfer *waits for* each one listed before it that adds to its source, adds to its target, or draws from its target. Its *round* is 1 if it waits for none, and otherwise one more than the highest round among those. Rounds count whole transfers, before any volume is split.
+- A worklist has two plans. One takes the transfers as listed. The other takes them by round, and within a round by the source's tray, column and row, and then as listed. In both, each transfer joins the first move that it can.
+- The run file has the plan with fewer moves, or else the one with fewer tips, or else the one as listed. The old writer always follows the list.
 - Draws from one well may change order if nothing is added to it between them.
 - Transfers line up if they have the same volume, the same source column and the same target column, and shift by the same number of rows. Gaps are allowed.
 - A large volume is split into the fewest parts that fit, which differ by at most 1 µl. The old writer doesn't split, so its file is only for comparing, and is never saved.
@@ -31,4 +37,5 @@ These two are the owner's to decide.
 - A worklist is refused at its first malformed line. It's also refused for a transfer from a well to itself, an `empty` line after a transfer, or a draw of more than a well that started empty holds by then.
 - Lines end with LF or CR LF. A comment that goes on after any other line break (a lone CR, VT, FF, NEL, U+2028 or U+2029) is refused, since it could hide transfers.
 - A worklist is UTF-8, and a row's letter may be in either case. One with no transfers gives a run with no moves.
-- The run file replaces any file of that name, unless that's the worklist, or the file or pipe that the report is printed to. Those are refused with exit code 2.
+- The run file can't be the worklist, or the file or pipe that the report is printed to. Those are refused with exit code 2.
+- After those checks, an ordinary file of that name, or one that it links to, is replaced only if it's empty or begins with `PRF1`, however damaged the rest is. Any other is refused with exit code 2, even if it couldn't have been written. One that can't be read gives exit code 3, even if its size is 0.
