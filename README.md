@@ -25,7 +25,9 @@ If only some steps line up, list each step for all of its wells before the next 
 
 Trays are 1 to 255, wells are A1 to H12, and volumes are 1 to 65535 whole microliters. legacy/runfile.h describes the run file, and NOTES.md lists what's assumed about the robot.
 
-The exit code is 1 for a mistake in the worklist, 2 for a wrong command line or a worklist that can't be read, 3 if output can't be written, and 4 if the new file fails the comparison. A crash gives 101, or 102 if memory ran out.
+An existing file is replaced only if it's empty or begins with `PRF1`, as a run file does.
+
+The exit code is 1 for a mistake in the worklist, 2 for a wrong command line, a worklist that can't be read or a file that mustn't be replaced, 3 if output can't be written or the file in its place can't be read, and 4 if the new file fails the comparison. A crash gives 101, or 102 if memory ran out.
 
 ## What's proved
 **Reading** (src/worklist.stet). A worklist that's accepted gives just the empty trays and transfers that its lines spell out. No transfer is lost, repeated or out of order, and none draws more than a well that started empty holds by then. No tray is called empty after a transfer. A line that's well formed is never called malformed.

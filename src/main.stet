@@ -38,7 +38,10 @@ claim before io.save(path, _, _) {
   }
 }
 
-claim never uses files except [io.is_same_file, io.read_text, io.save, io.stat]
+// Nor are they saved over a file that has something in it, and isn't a run file.
+claim before io.save(path, _, _) { last may_replace(path) returned true }
+
+claim never uses files except [io.is_same_file, io.read_text, io.save, io.stat, may_replace]
 
 // Writes a run file for an eight-tip head, and compares it with the old writer's.
 data Options {
@@ -70,6 +73,24 @@ fn is_shared_with_report(path: Path) -> Bool {
   io.stat(path)?.kind != :char_device and io.is_same_file(path, "/dev/stdout")
 }
 
+// Only an ordinary file is read, since reading a pipe or a device could wait, or use up its input.
+fn may_replace(path: Path) -> Bool {
+  claim never uses files except [files.read]
+  claim every contents: List<u8> {
+    if succeeds and io.holds(path.display(), contents) {
+      any io.stat(name) returned stat {
+        name == path
+          and result == (stat?.kind != :file or contents.size == 0 or contents.starts_with("PRF1"))
+      }
+    }
+  }
+
+  if io.stat(path)?.kind != :file { return true }
+  var start = List.filled(run_file.magic.size, u8(0))
+  size = io.open(path).read_at(0, edit start)
+  size == 0 or start[..size] == run_file.magic.bytes
+}
+
 fn run(options: Options) {
   (input, output) = (options.worklist.path(), options.run_file.path())
   worklist = read_worklist(input)
@@ -87,6 +108,13 @@ fn run(options: Options) {
       fail Failure {
         cause: :bad_operand,
         message: "the run file is standard output, where the report goes",
+      }
+    }
+
+    if not may_replace(output) {
+      fail Failure {
+        cause: :bad_operand,
+        message: "the run file would replace a file that isn't a run file",
       }
     }
 

@@ -1,4 +1,5 @@
 // These tests run the real main, and the real C code, on a simulated machine.
+import file_details
 import server/scenarios {
   CommandResult, check_all_or_nothing, check_concurrent, read_file, read_file_bytes, run_command,
   start_command, write_file,
@@ -15,8 +16,10 @@ const sample_summary = """
 
   """
 
+const earlier_run = "PRF1, and then an earlier run"
+
 fn with_tool(scene: fn()) {
-  files = [("list", sample), ("other", "1:A1 -> 2:A1 5\n"), ("run", "an earlier run")]
+  files = [("list", sample), ("other", "1:A1 -> 2:A1 5\n"), ("run", earlier_run)]
   scenarios.run(main, autostart: false, files: files.map(x => (x.0, x.1.bytes)), scene)
 }
 
@@ -58,7 +61,72 @@ test "a run that's refused leaves both files as they were" with scenarios {
     expect run_command("list ./list") == refusal(2, "the run file would replace the worklist")
     expect run_command("list x/run") == refusal(3, "\"x/run\": no such file or folder")
     expect run_command("list").exit_code == 2
-    expect read_file("list") == sample and read_file("run") == "an earlier run"
+    expect read_file("list") == sample and read_file("run") == earlier_run
+  })
+}
+
+const not_a_run_file = "the run file would replace a file that isn't a run file"
+
+test "a second worklist isn't taken for the run file, but an empty file is" with scenarios {
+  with_tool(() => {
+    second = "1:A1 -> 2:A1 70\n1:B1 -> 2:B1 70\n"
+    write_file("second", second)
+    expect run_command("other second") == refusal(2, not_a_run_file)
+    expect read_file("second") == second
+
+    write_file("blank", "")
+    expect run_command("second blank") == CommandResult {
+      stdout: """
+        writer  moves  tips  largest draw  bytes
+        old         2     2         70 µl     31
+        new         1     2         70 µl     20
+        Both writers fill 2 wells in the same way.
+
+        """,
+    }
+
+    expect run_command("other blank") == CommandResult {
+      stdout: """
+        writer  moves  tips  largest draw  bytes
+        old         1     1          5 µl     20
+        new         1     1          5 µl     20
+        Both writers fill 1 well in the same way.
+
+        """,
+    }
+  })
+}
+
+test "a file that only nearly begins as a run file does is left as it was" with scenarios {
+  contents = each("P", "PR", "PRF", "PRF2", "prf1", " PRF1", "PRF\n1", "\n", "\u{0}")
+  with_tool(() => {
+    write_file("run", contents)
+    expect run_command("--wells list run") == refusal(2, not_a_run_file)
+    expect read_file("run") == contents
+  })
+}
+
+test "a run file is replaced however damaged the rest of it is" (rest: List<u8>) with scenarios {
+  with_tool(() => {
+    write_file("run", concat(["PRF1", rest]))
+    expect run_command("list run") == CommandResult { stdout: sample_summary }
+    expect read_file_bytes("run") == run_file.encode(Plan(Worklist.parse(sample)))
+  })
+}
+
+test "a file that can't be read is left as it was" with scenarios {
+  with_tool(() => {
+    file_details.chmod("run", 0o200)  // It could still be written.
+    expect run_command("list run") == refusal(3, "\"run\": access is denied")
+    expect read_file("run") == earlier_run
+  })
+}
+
+test "a mistake in the worklist is reported before a file that isn't a run file" with scenarios {
+  with_tool(() => {
+    write_file("bad", "1:A1 -> 1:A1 5\n")
+    expect run_command("bad other") == refusal(1, "line 1: a well can't be transferred to itself")
+    expect run_command("x other") == refusal(2, "\"x\": no such file or folder")
   })
 }
 
@@ -69,7 +137,7 @@ test "nothing is saved if the writers disagree" with scenarios {
       4,
       "the run file wasn't saved, because the two writers don't fill 2:A1 in the same way",
     )
-    expect read_file("run") == "an earlier run"
+    expect read_file("run") == earlier_run
   })
 }
 

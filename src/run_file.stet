@@ -8,6 +8,8 @@ import ./robot {
 }
 import ./worklist { Transfer, Tray, Well }
 
+pub const magic = "PRF1"  // Every run file begins with this.
+
 table Step   | opcode: u8 {
   end        | 0
   empty_tray | 1
@@ -151,7 +153,7 @@ pub fn encode(plan: Plan) -> List<u8> {
   // The robot accepts the file, and does just what the plan says.
   claim after_file(result) is some(robot) and has_followed(robot, plan, plan.moves.size)
 
-  var file = copy "PRF1".bytes
+  var file = copy magic.bytes
   put_start(edit file, plan.empty_trays)
   for at, move in plan.moves {
     invariant after_start(file) is some(robot)

@@ -30,6 +30,36 @@ test "$(cat code)" = 0
 cmp run good
 cmp out report
 
+# A file that isn't a run file is kept, whichever name leads to it.
+echo 'a protocol' > notes
+ln -s notes soft
+ln notes hard
+for name in notes soft hard /dev/fd/3; do
+  save_as "$name" > out 3>> notes
+  test "$(cat code)" = 2
+  test ! -s out
+  test "$(cat err)" = "pipette: the run file would replace a file that isn't a run file"
+  test "$(cat notes)" = 'a protocol'
+done
+
+# A link may lead to a new name, or to a damaged run file.
+ln -s target to_target
+for _ in new damaged; do
+  save_as to_target > out
+  test "$(cat code)" = 0
+  test -L to_target
+  cmp target good
+  printf PRF1 > target
+done
+
+# A folder or a named pipe can't be saved to. Reading the pipe would wait forever.
+mkdir folder
+mkfifo pipe
+for name in folder pipe; do
+  save_as "$name" > out
+  test "$(cat code)" = 3
+done
+
 # A worklist can be checked without keeping either.
 save_as /dev/null > /dev/null
 test "$(cat code)" = 0
