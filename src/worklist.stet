@@ -31,6 +31,20 @@ pub spec fn is_in_order(transfers: [Transfer]) -> Bool {
   }
 }
 
+// One of the two adds to a well that the other uses, so the one that's listed later has to wait.
+pub spec fn must_take_turns(a: Transfer, b: Transfer) -> Bool {
+  a.to == b.from or a.to == b.to or a.from == b.to
+}
+
+// Transfers are out of their listed order only where neither has to wait for the other.
+pub spec fn is_in_turn(transfers: [Transfer]) -> Bool {
+  every later in 0..transfers.size, earlier in 0..later {
+    if must_take_turns(transfers[earlier], transfers[later]) {
+      transfers[earlier].line <= transfers[later].line
+    }
+  }
+}
+
 // The microliters that one well receives from another, for the lines up to `last_line`.
 pub spec fn delivered(transfers: [Transfer], from: Well, to: Well, last_line: Int) -> Int {
   transfers.sum(transfer => {
