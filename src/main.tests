@@ -53,6 +53,78 @@ test "--wells lists the total for each well and source" with scenarios {
   })
 }
 
+// Returns what's printed for lines that are separated by commas.
+fn report_on(lines: Str, options: Str = "") -> Text {
+  write_file("protocol", lines.replace(",", "\n"))
+  outcome = run_command("{options} protocol run")
+  expect outcome.exit_code == 0
+  outcome.stdout
+}
+
+test "a list that's written a well at a time is combined" with scenarios {
+  wells = [1, 2].flat_map(column => "ABCDEFGH".chars.map(row => "{row}{column}"))
+  lines = wells.map(well => "1:A1 -> 3:{well} 20, 2:{well} -> 3:{well} 5")
+  with_tool(() => {
+    expect report_on("empty 3, {lines.join(",")}") == """
+      writer  moves  tips  largest draw  bytes
+      old        32    32         20 µl    363
+      new        18    17         20 µl    164
+      Both writers fill 16 wells in the same way.
+
+      """
+  })
+}
+
+test "copies of a tray share their tips" with scenarios {
+  lines = [2, 3].flat_map(tray => ["A1", "B1", "A2", "B2"].map(at => "1:{at} -> {tray}:{at} 20"))
+  with_tool(() => {
+    expect report_on("empty 2, empty 3, {lines.join(",")}") == """
+      writer  moves  tips  largest draw  bytes
+      old         8     8         20 µl    101
+      new         4     4         20 µl     51
+      Both writers fill 8 wells in the same way.
+
+      """
+  })
+}
+
+test "fewer moves count for more than fewer tips" with scenarios {
+  lines = "1:A3 -> 2:A1 20, 1:A2 -> 2:A1 50, 1:B2 -> 2:B1 50, 1:A3 -> 3:A1 20"
+  with_tool(() => {
+    expect report_on("empty 2, empty 3, {lines}") == """
+      writer  moves  tips  largest draw  bytes
+      old         4     4         50 µl     57
+      new         3     4         50 µl     46
+      Both writers fill 3 wells in the same way.
+
+      """
+  })
+}
+
+test "wells that are refilled are drawn from at the right times" with scenarios {
+  first = "1:A1 -> 2:A1 250, 2:A1 -> 3:A1 100, 1:A2 -> 2:A1 30, 2:A1 -> 3:A2 100"
+  second = "1:A1 -> 2:B1 250, 2:B1 -> 3:B1 100, 1:B2 -> 2:B1 30, 2:B1 -> 3:B2 100"
+  with_tool(() => {
+    expect report_on("empty 2, empty 3, {first}, {second}", "--wells") == """
+      well  source  old µl  new µl
+      2:A1  1:A1       250     250
+      2:A1  1:A2        30      30
+      2:B1  1:A1       250     250
+      2:B1  1:B2        30      30
+      3:A1  2:A1       100     100
+      3:B1  2:B1       100     100
+      3:A2  2:A1       100     100
+      3:B2  2:B1       100     100
+
+      writer  moves  tips  largest draw  bytes
+      old         8     8        250 µl    101
+      new         7     7        125 µl     81
+      Both writers fill 6 wells in the same way.
+
+      """
+  })
+}
+
 test "a run that's refused leaves both files as they were" with scenarios {
   with_tool(() => {
     write_file("bad", "1:A1 -> 2:A1 5\n1:A1 -> 1:A1 5\n")

@@ -1,5 +1,7 @@
 // Combines transfers into moves of the eight-tip head, without making any of them out of turn.
-import ./worklist { Column, Microliters, Transfer, Tray, Well, delivered, is_in_order }
+import ./worklist {
+  Column, Microliters, Transfer, Tray, Well, delivered, is_in_turn, must_take_turns,
+}
 
 // What a transfer asks of the head, apart from which tip to use. The head is rigid and has one
 // plunger, so only transfers with the same route can be made together.
@@ -129,7 +131,9 @@ fn Schedule.move_to_join(self, transfer: Transfer) -> Size? {
 
 fn Schedule.add(edit self, transfer: Transfer) {
   proved require every move in @moves {
-    every placed in move.transfers { placed.line <= transfer.line }
+    every placed in move.transfers {
+      if must_take_turns(placed, transfer) { placed.line <= transfer.line }
+    }
   }
 
   claim every move in @moves {
@@ -170,7 +174,7 @@ fn Schedule.add(edit self, transfer: Transfer) {
 
 // Each transfer joins the first move that it safely can, or else starts a new one at the end.
 pub fn combine(transfers: [Transfer]) -> List<Move> {
-  proved require is_in_order(transfers)
+  proved require is_in_turn(transfers)
   claim draws_wait(result), additions_wait(result), are_combined(result)
   claim every move in result {
     every placed in move.transfers { transfers.has(placed) }

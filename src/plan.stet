@@ -1,8 +1,9 @@
 // Turns a worklist into what the robot will do. The rules of NOTES.md are claimed here.
 import ./moves { Move, additions_wait, are_combined, combine, draws_wait, moved }
+import ./rounds
 import ./tips { has_no_carryover, may_keep_tips }
 import ./volumes { tip_capacity }
-import ./worklist { Tray, Well, Worklist, delivered }
+import ./worklist { Transfer, Tray, Well, Worklist, delivered, is_in_turn }
 
 pub type Plan {
   pub readonly empty_trays: List<Tray>,
@@ -20,6 +21,29 @@ pub type Plan {
     every transfer in move.transfers { transfer.microliters <= tip_capacity }
   }
 
+// Splits and combines the transfers, taking them in the order given.
+fn plan_for(transfers: [Transfer], empty_trays: [Tray]) -> Plan {
+  proved require is_in_turn(transfers)
+  claim result.empty_trays == empty_trays
+  claim every from: Well, to: Well, line: Int {
+    moved(result.moves, from, to, line) == delivered(transfers, from, to, line)
+  }
+
+  moves = combine(volumes.split(transfers))
+  tip_changes = tips.changes(moves, empty_trays)
+  Plan { empty_trays, moves, tip_changes }
+}
+
+fn Plan.tip_count(self) -> Int {
+  var count = 0
+  for at, move in @moves {
+    if @tip_changes[at] { count += move.transfers.size }
+  }
+
+  count
+}
+
+// Takes the transfers by round if that saves moves, or else tips, and otherwise as listed.
 pub fn Plan.new(worklist: Worklist) -> Plan {
   claim result.empty_trays == worklist.empty_trays
 
@@ -29,7 +53,14 @@ pub fn Plan.new(worklist: Worklist) -> Plan {
     moved(result.moves, from, to, line) == delivered(worklist.transfers, from, to, line)
   }
 
-  moves = combine(volumes.split(worklist.transfers))
-  tip_changes = tips.changes(moves, worklist.empty_trays)
-  Plan { empty_trays: worklist.empty_trays, moves, tip_changes }
+  // Reordering never costs a move.
+  claim result.moves.size <= combine(volumes.split(worklist.transfers)).size
+
+  as_listed = plan_for(worklist.transfers, worklist.empty_trays)
+  by_round = plan_for(rounds.by_round(worklist.transfers), worklist.empty_trays)
+  if (by_round.moves.size, by_round.tip_count()) < (as_listed.moves.size, as_listed.tip_count()) {
+    by_round
+  } else {
+    as_listed
+  }
 }

@@ -2,12 +2,20 @@ import random
 import ./legacy { Legacy }
 import ./run_file
 
+fn parsed(lines: Str) -> Worklist { Worklist.parse(lines.replace(",", "\n")) }
+
+fn outline(lines: Str) -> Text { Plan(parsed(lines)).outline() }
+
+fn listed_plan(lines: Str) -> Plan {
+  worklist = parsed(lines)
+  plan_for(worklist.transfers, worklist.empty_trays)
+}
+
 // Describes each move by its lines and volume, with a star if it begins with new tips.
-fn outline(lines: Str) -> Text {
-  plan = Plan(Worklist.parse(lines.replace(",", "\n")))
+fn Plan.outline(self) -> Text {
   var words = List<Text>()
-  for at, move in plan.moves {
-    star = if plan.tip_changes[at] { "*" } else { "" }
+  for at, move in @moves {
+    star = if @tip_changes[at] { "*" } else { "" }
     numbers = move.transfers.map(transfer => "{transfer.line}").join("+")
     words.push("{star}{numbers}:{move.transfers[0].microliters}")
   }
@@ -24,8 +32,30 @@ test "each trip into a well with a sample gets a new tip" {
 }
 
 test "a draw waits for the last trip of a large addition" {
-  expect outline("1:A1 -> 2:A1 200, 2:A1 -> 3:A1 5, 1:B1 -> 2:B1 400, 2:B1 -> 3:B1 5")
-    == "*1+3:200 *2:5 *3:200 *4:5"
+  lines = "1:A1 -> 2:A1 200, 2:A1 -> 3:A1 5, 1:B1 -> 2:B1 400, 2:B1 -> 3:B1 5"
+  expect listed_plan(lines).outline() == "*1+3:200 *2:5 *3:200 *4:5"
+  expect outline(lines) == "*1+3:200 *3:200 *2+4:5"
+}
+
+test "buffer and then sample takes 108 moves and 97 tips, however it's listed" {
+  wells = "ABCDEFGH".char_list().flat_map(row => List.filled_by(12, at => "{row}{at + 1}"))
+  buffer = wells.map(well => "1:A1 -> 3:{well} 20")
+  samples = wells.map(well => "2:{well} -> 3:{well} 5")
+  well_by_well = List.filled_by(96, at => "{buffer[at]}, {samples[at]}")
+  lines = if each(true, false) { well_by_well } else { buffer + samples }
+  tally = Legacy.read(run_file.encode(Plan(parsed("empty 3, {lines.join(",")}"))))
+  expect (tally.moves, tally.tips) == (108, 97)
+}
+
+test "with as many moves, the plan with fewer tips is chosen" {
+  expect outline("empty 2, 1:A1 -> 2:A1 5, 1:A2 -> 2:A2 5, 1:A1 -> 2:A3 5") == "*2:5 4:5 *3:5"
+
+  // By round, line 4 would come between the two draws from 1:A1.
+  expect outline("empty 2, 1:A1 -> 2:A1 5, 1:A1 -> 2:A1 5, 1:A2 -> 2:A2 5") == "*2:5 3:5 *4:5"
+}
+
+test "with as many moves and tips, the plan as listed is chosen" {
+  expect outline("1:A2 -> 2:A2 5, 1:A1 -> 2:A1 5") == "*1:5 *2:5"
 }
 
 // One step of a protocol, which is made in the same way in each row.

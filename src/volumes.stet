@@ -1,5 +1,5 @@
 // Splits a transfer that's too large for a tip into several that fit.
-import ./worklist { Transfer, Well, delivered, is_in_order }
+import ./worklist { Transfer, Well, delivered, is_in_turn }
 
 pub const tip_capacity = 200  // microliters
 
@@ -7,7 +7,8 @@ pub const tip_capacity = 200  // microliters
 fn parts_of(transfer: Transfer) -> List<Transfer> {
   claim result.size == transfer.microliters.ceil_div(tip_capacity)
   claim every part in result {
-    part.line == transfer.line and part.microliters <= tip_capacity
+    part == Transfer { ..transfer, microliters: part.microliters }
+      and part.microliters <= tip_capacity
   }
 
   claim every from: Well, to: Well, line: Int {
@@ -32,7 +33,7 @@ fn parts_of(transfer: Transfer) -> List<Transfer> {
 // Each part keeps its transfer's line, and so its turn.
 pub fn split(transfers: [Transfer]) -> List<Transfer> {
   claim every part in result { part.microliters <= tip_capacity }
-  claim if is_in_order(transfers) { is_in_order(result) }
+  claim if is_in_turn(transfers) { is_in_turn(result) }
   claim every from: Well, to: Well, line: Int {
     delivered(result, from, to, line) == delivered(transfers, from, to, line)
   }
