@@ -91,3 +91,55 @@ test "a protocol takes no more moves for many rows than for one, however they're
   tally = Legacy.read(run_file.encode(Plan(Worklist.parse(text))))
   expect tally.moves == protocol.sum(step => step.microliters.ceil_div(200))
 }
+
+// A slow model of the two orders, from the words of NOTES.md.
+fn slowly_by_round(listed: [Transfer]) -> List<Transfer> {
+  var numbered = List<(Int, Transfer)>()
+  for transfer in listed {
+    waited_for = numbered.filter(((_, earlier)) => {
+      earlier.to == transfer.from or earlier.to == transfer.to or earlier.from == transfer.to
+    })
+
+    round = 1 + (waited_for.map(pair => pair.0).max() else 0)
+    numbered.push((round, transfer))
+  }
+
+  numbered.sort_by(((round, it)) => (round, it.from.tray, it.from.column, it.from.row, it.line))
+  numbered.map(pair => pair.1)
+}
+
+fn lines_for(transfers: [Transfer]) -> Text {
+  transfers.map(it => "{it.from} -> {it.to} {it.microliters}").join(",")
+}
+
+// Uses so few wells that either plan can be the better one. Only tray 3 starts empty.
+fn random_transfers(edit rng: random.Rng) -> List<Transfer> {
+  var transfers = List<Transfer>()
+  for line in 0..rng.below(30) {
+    row = u8(rng.below(3))
+    from = Well { tray: u8(1 + rng.below(2)), row, column: u8(rng.below(2)) }
+    to = Well {
+      tray: [u8(1), 2, 3, 3][rng.below(4)],
+      row: if rng.below(4) > 0 { row } else { 0 },
+      column: u8(rng.below(2)),
+    }
+
+    microliters = [50, 50, 50, 400][rng.below(4)]
+    if from != to { transfers.push(Transfer { line, from, to, microliters }) }
+  }
+
+  transfers
+}
+
+test "the run file is the better of the list's own and the one for sorting it by hand" (seed: u64) {
+  var rng = random.new(seed)
+  transfers = random_transfers(edit rng)
+  lines = "empty 3, {lines_for(transfers)}"
+  as_listed = run_file.encode(listed_plan(lines))
+  sorted = run_file.encode(listed_plan("empty 3, {lines_for(slowly_by_round(transfers))}"))
+  (first, second) = (Legacy.read(as_listed), Legacy.read(sorted))
+  is_better =
+    second.moves < first.moves or (second.moves == first.moves and second.tips < first.tips)
+  expect run_file.encode(Plan(parsed(lines))) == if is_better { sorted } else { as_listed }
+  expect second.portions == first.portions
+}

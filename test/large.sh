@@ -34,3 +34,15 @@ expect_figures new 118080 8
 awk 'BEGIN { for (i = 0; i < 200000; i++) print "1:A1 -> 1:B1 5\n1:B1 -> 1:A1 5" }' > list
 "$PROGRAM" list run > out
 expect_figures new 400000 400000
+
+# Adds buffer and then a sample to each well of 250 trays, a well at a time, 11 times over. Each
+# tray takes 96 moves of buffer and 12 of samples.
+awk 'BEGIN {
+  for (pass = 0; pass < 11; pass++) for (tray = 3; tray < 253; tray++)
+    for (column = 1; column <= 12; column++) for (row = 65; row < 73; row++)
+      printf "1:A1 -> %d:%c%d 20\n2:%c%d -> %d:%c%d 5\n",
+        tray, row, column, row, column, tray, row, column
+}' > list
+"$PROGRAM" list run > out
+expect_figures old 528000 528000
+expect_figures new 297000 528000
