@@ -53,8 +53,9 @@ pub fn Plan.new(worklist: Worklist) -> Plan {
     moved(result.moves, from, to, line) == delivered(worklist.transfers, from, to, line)
   }
 
-  // Reordering never costs a move.
+  // Neither order would take fewer moves.
   claim result.moves.size <= combine(volumes.split(worklist.transfers)).size
+  claim result.moves.size <= combine(volumes.split(rounds.by_round(worklist.transfers))).size
 
   as_listed = plan_for(worklist.transfers, worklist.empty_trays)
   by_round = plan_for(rounds.by_round(worklist.transfers), worklist.empty_trays)

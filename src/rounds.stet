@@ -4,7 +4,7 @@ import ./worklist { Transfer, Well, delivered, is_in_order, is_in_turn, must_tak
 
 // A transfer's round is one more than the highest among those that it waits for, or else 1.
 fn rounds_of(transfers: [Transfer]) -> List<Int> {
-  claim result.size == transfers.size
+  claim result.size == transfers.size and every round in result { round >= 1 }
   claim every later in 0..transfers.size, earlier in 0..later {
     if must_take_turns(transfers[earlier], transfers[later]) { result[earlier] < result[later] }
   }
@@ -16,7 +16,20 @@ fn rounds_of(transfers: [Transfer]) -> List<Int> {
   }
 
   var rounds = List<Int>(), last_addition = Map<Well, Int>(), last_draw = Map<Well, Int>()
-  for transfer in transfers {
+  for at, transfer in transfers {
+    invariant every done in 0..at {
+      1 <= rounds[done] <= (last_addition.get(transfers[done].to) else 0)
+        and rounds[done] <= (last_draw.get(transfers[done].from) else 0)
+    }
+
+    invariant every well, round in last_addition {
+      any done in 0..at { transfers[done].to == well and rounds[done] == round }
+    }
+
+    invariant every well, round in last_draw {
+      any done in 0..at { transfers[done].from == well and rounds[done] == round }
+    }
+
     source_ready = last_addition.get(transfer.from) else 0
     target_ready = max(last_addition.get(transfer.to) else 0, last_draw.get(transfer.to) else 0)
     round = max(source_ready, target_ready) + 1

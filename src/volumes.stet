@@ -39,6 +39,14 @@ pub fn split(transfers: [Transfer]) -> List<Transfer> {
   }
 
   var parts = List<Transfer>()
-  for transfer in transfers { parts.append(parts_of(transfer)) }
+  for at, transfer in transfers {
+    invariant if is_in_turn(transfers) { is_in_turn(parts) }
+    invariant every part in parts {
+      any done in transfers[..at] { part == Transfer { ..done, microliters: part.microliters } }
+    }
+
+    parts.append(parts_of(transfer))
+  }
+
   parts
 }
