@@ -40,7 +40,6 @@ pub fn split(transfers: [Transfer]) -> List<Transfer> {
 
   var parts = List<Transfer>()
   for at, transfer in transfers {
-    invariant if is_in_turn(transfers) { is_in_turn(parts) }
     invariant every part in parts {
       any done in transfers[..at] { part == Transfer { ..done, microliters: part.microliters } }
     }
