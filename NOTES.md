@@ -1,7 +1,7 @@
 # Notes
 
 ## Open questions
-None.
+- **Which exit code should a write-protected file get, if it isn't a run file?** It gets 2, like any other that isn't one, since a save that fails isn't counted among the refusals that come first. The file is untouched either way.
 
 ## Rules that must always hold
 1. Every well receives exactly the same whole microliters from each source under both writers.
@@ -38,4 +38,4 @@ The rest are about the program.
 - Lines end with LF or CR LF. A comment that goes on after any other line break (a lone CR, VT, FF, NEL, U+2028 or U+2029) is refused, since it could hide transfers.
 - A worklist is UTF-8, and a row's letter may be in either case. One with no transfers gives a run with no moves.
 - The run file can't be the worklist, or the file or pipe that the report is printed to. Those are refused with exit code 2.
-- After those checks, an ordinary file of that name, or one that it links to, is replaced only if it's empty or begins with `PRF1`, however damaged the rest is. Any other is refused with exit code 2, even if it couldn't have been written. One that can't be read gives exit code 3, even if its size is 0.
+- After those checks, an ordinary file of that name, or one that it links to, is replaced only if it's empty or begins with `PRF1`, however damaged the rest is. Any other is refused with exit code 2. One that can't be read gives exit code 3, even if its size is 0.

@@ -23,7 +23,7 @@ A worklist has one transfer on each line, in the order that you'd make them by h
 
 Transfers that don't depend on each other may run out of their listed order. The command plans them both as listed and by what depends on what, and keeps the plan with fewer moves, or else fewer tips. That may still not be the shortest possible.
 
-Trays are 1 to 255, wells are A1 to H12, and volumes are 1 to 65535 whole microliters. legacy/runfile.h describes the run file, and NOTES.md lists what's assumed about the robot.
+Trays are 1 to 255, wells are A1 to H12, and volumes are 1 to 65535 whole microliters. legacy/runfile.h describes the run file, and NOTES.md has the facts about the robot and the rules for planning.
 
 An existing file is replaced only if it's empty or begins with `PRF1`, as a run file does.
 
@@ -38,16 +38,18 @@ The exit code is 1 for a mistake in the worklist, 2 for a wrong command line, a 
 - No tip holds more than 200 µl.
 
 **The moves** (src/plan.stet). The bytes make the planned moves in order, each with just the tips over its sources' rows (src/run_file.stet), and in those moves:
-- No well is drawn from until its earlier additions are complete, and none is added to until its earlier draws and additions are.
+- No well is drawn from until its earlier additions are complete, and none is added to until its earlier draws and additions are. "Earlier" goes by the worklist's lines, whichever plan is chosen.
 - A transfer is left out of an earlier move that it lines up with only if it has to wait for that move, or for one between the two. A part of a split volume counts as a transfer here. This may not give the fewest moves.
 - Tips are kept whenever the rule in NOTES.md allows it.
+- There are no more moves than either the plan as listed or the plan by round has. Each transfer's round is the one that NOTES.md defines (src/rounds.stet).
 
-**Saving** (src/main.stet). The command saves nothing but the bytes that were packed for the worklist that you named, after they've passed the comparison with that same worklist, and only under the run file's name.
+**Saving** (src/main.stet). The command saves nothing but the bytes that were packed for the worklist that you named, after they've passed the comparison with that same worklist, and only under the run file's name. It doesn't save if it finds an ordinary file there that has something in it and doesn't begin with `PRF1`.
 
 ### Where the proofs stop
-- "The robot" is src/robot.stet, which restates legacy/runfile.h. It's tested against the C reader, but not against an instrument, and it shares the assumptions in NOTES.md.
+- "The robot" is src/robot.stet, which restates legacy/runfile.h. It's tested against the C reader, but not against an instrument, and it relies on the facts about the robot in NOTES.md.
 - What a line means is stated in src/notation.stet, which relies on Stet's library to find lines, words and digits.
 - A tray that the worklist calls empty is taken to be so.
+- The file in the run file's place is looked at just before the save. One that another program writes there between the two would still be replaced.
 - The claims are about runs that finish. They don't rule out a crash, such as from running out of memory.
 
 ## What's checked on every run
@@ -56,6 +58,7 @@ The old reader follows both files. Each well has to receive the same microliters
 ## What's only tested
 - All of the C code, and so that the old writer's file does what the worklist asks. src/robot.tests sets the reader beside the robot of the proofs, on good and bad files. test/sanitizers.sh runs the C under ASan and UBSan on 20,000 generated files, most of them damaged, and is skipped if the compiler has no sanitizers.
 - That a good worklist passes the comparison and does get saved, that passing means the same mixtures, and that a kept tip has touched no mixture but its source's. src/model.tests runs generated worklists against a model that mixes real liquid, and test/large.sh runs one of nearly a million transfers.
+- That the second plan goes in the order that NOTES.md gives, and which plan is chosen when their moves are equal. src/plan.tests compares the bytes with a slow model's.
 - That the parts of a split volume are even, and that a protocol in which each row keeps to its own wells takes no more moves for eight rows than for one.
 - That a comment can't hide lines that end with a lone CR or another of Unicode's line breaks, and which line and problem a refusal names.
-- The report, that it stays out of the run file, the exit codes, and saving all or nothing.
+- The report, that it stays out of the run file, that an empty file or an earlier run file does get replaced, the exit codes, and saving all or nothing.
