@@ -1,19 +1,20 @@
 # Notes
 
 ## Open questions
-- **Which exit code should a write-protected file get, if it isn't a run file?** It gets 2, like any other that isn't one, since a save that fails isn't counted among the refusals that come first. The file is untouched either way.
+None.
 
 ## Rules that must always hold
 1. Every well receives exactly the same whole microliters from each source under both writers.
 2. A well is never drawn from before its earlier additions are complete.
 3. A tip that has touched one sample never enters another source.
-4. Nothing is added to a well ahead of its turn: the draws and additions that were listed earlier come first.
+4. Nothing is added to a well ahead of its turn: the draws and additions that were listed earlier come first. Additions to a trough don't wait for each other, though.
 5. A tip is never asked to hold more than it can.
 6. A run file is saved only if the old reader finds that it does what the old writer's does, and it's never saved in part.
 7. No worklist takes more moves than its plan as listed does.
 8. A file that has something in it, and doesn't begin as a run file does, is never changed.
+9. With the amounts in the report poured, no draw in the run file finds too little in a trough, and no smaller amount would do.
 
-"Earlier" and "its turn" go by the order in which the worklist was written, whichever plan is chosen.
+"Earlier" and "its turn" go by the order in which the worklist was written, whichever plan is chosen. A trough counts as one well in every rule and refusal, whichever rows the tips enter it in.
 
 ## Other rules
 SPEC.md doesn't describe the robot. These five are settled, since the owner has confirmed them.
@@ -26,16 +27,22 @@ SPEC.md doesn't describe the robot. These five are settled, since the owner has 
 
 The rest are about the program.
 
-- A transfer *waits for* each one listed before it that adds to its source, adds to its target, or draws from its target. Its *round* is 1 if it waits for none, and otherwise one more than the highest round among those. Rounds count whole transfers, before any volume is split.
+- A transfer *waits for* each one listed before it that adds to its source, draws from its target, or adds to its target if that isn't a trough. Its *round* is 1 if it waits for none, and otherwise one more than the highest round among those. Rounds count whole transfers, before any volume is split.
 - A worklist has two plans. One takes the transfers as listed. The other takes them by round, and within a round by the source's tray, column and row, and then as listed. In both, each transfer joins the first move that it can.
 - The run file has the plan with fewer moves, or else the one with fewer tips, or else the one as listed. The old writer always follows the list.
 - Draws from one well may change order if nothing is added to it between them.
 - Transfers line up if they have the same volume, the same source column and the same target column, and shift by the same number of rows. Gaps are allowed.
+- Transfers from one trough line up if they have the same volume, and their targets are different wells of one column. Those into one trough do if they have the same volume, and their sources are different wells of one column. One between two troughs is never combined, even with its own parts.
+- A move from wells mounts the tips over their rows. One from a trough mounts the head's first tip, and any others spaced as its targets are. At a trough, under both writers, the lowest-numbered mounted tip goes in row A.
 - A large volume is split into the fewest parts that fit, which differ by at most 1 µl. The old writer doesn't split, so its file is only for comparing, and is never saved.
 - Tips are kept only if the next move draws from exactly the same wells, and each well that they just dispensed into holds the same liquid as its source. That means that it started empty and has never received from another source, and that nothing has been added to its source since it first received from it. Otherwise all of them change, even between the parts of one transfer.
+- For a trough, "exactly the same wells" means the same trough with the same tips. A tip that dispenses into a trough touches everything in it, including what the other tips add in that move.
+- The comparison lets a trough's additions between two draws come in any order. A trough that's added to counts as one well filled, and `--wells` lists its sources in the order that the worklist first adds them.
+- The amount to pour into a trough is the most by which draws from it exceed additions to it, at any point in the list. The report ends with a line for each trough that needs any, by tray and then by number.
 - A well that has been drained still counts as having traces of what it held.
-- A worklist is refused at its first malformed line. It's also refused for a transfer from a well to itself, an `empty` line after a transfer, or a draw of more than a well that started empty holds by then.
+- A worklist is refused at its first malformed line. It's also refused for a transfer from a well to itself, an `empty` or `troughs` line after a transfer, or a draw of more than a well that started empty holds by then.
+- A well's name on a tray of troughs makes its line malformed, and so does a trough's name on a tray that no earlier line declared to hold troughs. `empty` and `troughs` lines may be repeated, and a tray may have both, in either order.
 - Lines end with LF or CR LF. A comment that goes on after any other line break (a lone CR, VT, FF, NEL, U+2028 or U+2029) is refused, since it could hide transfers.
-- A worklist is UTF-8, and a row's letter may be in either case. One with no transfers gives a run with no moves.
+- A worklist is UTF-8, and a row's letter or a trough's T may be in either case. One with no transfers gives a run with no moves.
 - The run file can't be the worklist, or the file or pipe that the report is printed to. Those are refused with exit code 2.
-- After those checks, an ordinary file of that name, or one that it links to, is replaced only if it's empty or begins with `PRF1`, however damaged the rest is. Any other is refused with exit code 2. One that can't be read gives exit code 3, even if its size is 0.
+- After those checks, an ordinary file of that name, or one that it links to, is replaced only if it's empty or begins with `PRF1`, however damaged the rest is. Any other is refused with exit code 2, even if it's write-protected. One that can't be read gives exit code 3, even if its size is 0.
