@@ -137,6 +137,23 @@ test "a run that's refused leaves both files as they were" with scenarios {
   })
 }
 
+test "a mistake with troughs is refused with its line and what's wrong" with scenarios {
+  with_tool(() => {
+    write_file("well", "troughs 1\n1:T3 -> 2:A1 20\n1:A3 -> 2:B1 20\n")
+    expect run_command("well run")
+      == refusal(1, "line 3: a tray of troughs has no wells, so its places are T1 to T12")
+
+    write_file("early", "# The tray is declared too late.\n1:T1 -> 2:A1 20\ntroughs 1\n")
+    expect run_command("early run")
+      == refusal(1, "line 2: a trough is named on a tray that no earlier 'troughs' line declares")
+
+    write_file("late", "2:A1 -> 2:A2 20\ntroughs 1\n")
+    expect run_command("late run")
+      == refusal(1, "line 2: 'troughs' has to come before the first transfer")
+    expect read_file("run") == earlier_run
+  })
+}
+
 const not_a_run_file = "the run file would replace a file that isn't a run file"
 
 test "a second worklist isn't taken for the run file, but an empty file is" with scenarios {

@@ -19,12 +19,20 @@ pub spec fn spells_number(word: [u8], number: Int) -> Bool {
   word.parse_digits(10) is some(value) and value == number
 }
 
-// As in 2:B3, or 2:b03.
+spec fn spells_row(letter: u8, well: Well) -> Bool {
+  if well.is_trough {
+    letter == 'T' or letter == 't'
+  } else {
+    letter == 'A' + well.row or letter == 'a' + well.row
+  }
+}
+
+// As in 2:B3 or 2:b03, or for a trough 1:T3.
 pub spec fn spells_well(word: [u8], well: Well) -> Bool {
   colon = word.find_or_end(':')
   colon + 1 < word.size
     and spells_number(word[..colon], well.tray)
-    and (word[colon + 1] == 'A' + well.row or word[colon + 1] == 'a' + well.row)
+    and spells_row(word[colon + 1], well)
     and spells_number(word[colon + 2..], well.column + 1)
 }
 
@@ -33,6 +41,16 @@ pub spec fn is_blank(line: [u8]) -> Bool { words_of(line).size == 0 }
 // As in `empty 2`.
 pub spec fn declares_empty(line: [u8], tray: Tray) -> Bool {
   words_of(line) is [keyword, number] and keyword == "empty".bytes and spells_number(number, tray)
+}
+
+// As in `troughs 1`.
+pub spec fn declares_troughs(line: [u8], tray: Tray) -> Bool {
+  words_of(line) is [keyword, number] and keyword == "troughs".bytes and spells_number(number, tray)
+}
+
+// It's a well on a tray that these lines declare to hold troughs, or a trough on any other.
+pub spec fn is_misnamed(well: Well, lines: [Str]) -> Bool {
+  well.is_trough != any line in lines { declares_troughs(line, well.tray) }
 }
 
 // As in `1:A1 -> 2:B3 50`.
@@ -46,16 +64,26 @@ pub spec fn asks_for(line: [u8], transfer: Transfer) -> Bool {
 
 pub spec fn is_malformed(line: [u8]) -> Bool {
   not is_blank(line)
-    and (every tray: Tray { not declares_empty(line, tray) })
+    and (every tray: Tray {
+      not declares_empty(line, tray) and not declares_troughs(line, tray)
+    })
     and every transfer: Transfer { not asks_for(line, transfer) }
 }
 
 // These are the trays and the transfers that the lines have, and nothing else. No line is skipped
 // unless it's blank, none is read twice, and they stay in order.
-pub spec fn is_reading_of(lines: [Str], empty_trays: [Tray], transfers: [Transfer]) -> Bool {
+pub spec fn is_reading_of(
+  lines: [Str],
+  empty_trays: [Tray],
+  trough_trays: [Tray],
+  transfers: [Transfer],
+) -> Bool {
   (every tray in empty_trays {
     any line in lines { declares_empty(line, tray) }
   })
+    and (every tray in trough_trays {
+      any line in lines { declares_troughs(line, tray) }
+    })
     and (every transfer in transfers {
       1 <= transfer.line <= lines.size and asks_for(lines[transfer.line - 1], transfer)
     })
@@ -63,6 +91,7 @@ pub spec fn is_reading_of(lines: [Str], empty_trays: [Tray], transfers: [Transfe
     and every index, line in lines {
       is_blank(line)
         or (any tray in empty_trays { declares_empty(line, tray) })
+        or (any tray in trough_trays { declares_troughs(line, tray) })
         or any transfer in transfers { transfer.line == index + 1 }
     }
 }

@@ -1,7 +1,7 @@
 // What the user asks the robot to do: a list of transfers between wells.
 import ./notation {
-  asks_for, declares_empty, has_line_break, is_blank, is_malformed, is_reading_of, spells_number,
-  spells_well,
+  asks_for, declares_empty, declares_troughs, has_line_break, is_blank, is_malformed, is_misnamed,
+  is_reading_of, spells_number, spells_well,
 }
 
 // A run file has one byte for a tray's number, and two for a volume.
@@ -12,7 +12,9 @@ pub type Microliters = Int where 1 <= it <= 65_535
 pub type Row = u8 where it < 8
 pub type Column = u8 where it < 12
 
-pub data Well { tray: Tray, row: Row, column: Column }
+// A trough counts as one well. It runs under all of a column's rows, and goes by the first.
+pub data Well { tray: Tray, row: Row, column: Column, is_trough: Bool = false }
+  where not is_trough or row == 0
 
 // `line` is where the worklist asks for the transfer, so it says which of two is earlier.
 pub data Transfer { line: Int, from: Well, to: Well, microliters: Microliters } where from != to
@@ -20,10 +22,18 @@ pub data Transfer { line: Int, from: Well, to: Well, microliters: Microliters } 
 pub type Worklist {
   // Any other tray is taken to start with a different sample in each well.
   pub readonly empty_trays: List<Tray>,
+  pub readonly trough_trays: List<Tray>,  // These hold twelve troughs in place of wells.
   pub readonly transfers: List<Transfer>,
 }
+  claim every transfer in @transfers { suits_its_trays(transfer, @trough_trays) }
   claim is_in_order(@transfers)
   claim never_runs_dry(@empty_trays, @transfers)
+
+// It names troughs on the trays that hold them, and wells on the others.
+pub spec fn suits_its_trays(transfer: Transfer, trough_trays: [Tray]) -> Bool {
+  transfer.from.is_trough == trough_trays.has(transfer.from.tray)
+    and transfer.to.is_trough == trough_trays.has(transfer.to.tray)
+}
 
 pub spec fn is_in_order(transfers: [Transfer]) -> Bool {
   every later in 0..transfers.size {
@@ -75,20 +85,27 @@ spec fn never_runs_dry(empty_trays: [Tray], transfers: [Transfer]) -> Bool {
 }
 
 pub table Problem | message: LogLine {
-  bad_line        | "expected a transfer such as '1:A1 -> 2:B3 50', or 'empty' and a tray"
+  bad_line        | "expected a transfer such as '1:A1 -> 2:B3 50', or 'empty' or 'troughs' and a tray"
   hidden_line     | "a comment has a line break inside it, but lines have to end with LF or CR LF"
   bad_tray        | "a tray is a number from 1 to 255"
   bad_well        | "a well is a tray and a place from A1 to H12, such as 2:B3"
+  bad_trough      | "a trough is a tray and a place from T1 to T12, such as 1:T3"
+  needs_trough    | "a tray of troughs has no wells, so its places are T1 to T12"
+  needs_well      | "a trough is named on a tray that no earlier 'troughs' line declares"
   bad_volume      | "a volume is a whole number of microliters from 1 to 65535"
   same_well       | "a well can't be transferred to itself"
   late_empty      | "'empty' has to come before the first transfer"
+  late_troughs    | "'troughs' has to come before the first transfer"
   too_little      | "the source starts empty, and doesn't hold that much by this line"
 }
 
 pub data BadLine { line: Int, problem: Problem }
 
 pub Well is Shown {
-  fn text(self) -> Text { "{@tray}:{Char('A' + @row)}{@column + 1}" }
+  fn text(self) -> Text {
+    letter = if @is_trough { 'T' } else { 'A' + @row }
+    "{@tray}:{Char(letter)}{@column + 1}"
+  }
 }
 
 fn parse_tray(word: Str) -> Tray {
@@ -103,10 +120,13 @@ fn parse_well(word: Str) -> Well {
 
   (tray, some(place)) = word.cut(':') else fail Problem.bad_well
   letter = place.upper_ascii().get(0) else fail Problem.bad_well
-  if letter is not 'A'..='H' { fail Problem.bad_well }
-  number = place.bytes[1..].parse_digits(10) else fail Problem.bad_well
-  if not (1 <= number <= 12) { fail Problem.bad_well }
-  Well { tray: parse_tray(tray), row: letter - 'A', column: u8(number - 1) }
+  if letter is not 'A'..='H' | 'T' { fail Problem.bad_well }
+  is_trough = letter == 'T'
+  bad_number = if is_trough { Problem.bad_trough } else { Problem.bad_well }
+  number = place.bytes[1..].parse_digits(10) else fail bad_number
+  if not (1 <= number <= 12) { fail bad_number }
+  row = if is_trough { 0 } else { letter - 'A' }
+  Well { tray: parse_tray(tray), row, column: u8(number - 1), is_trough }
 }
 
 fn parse_volume(word: Str) -> Microliters {
@@ -126,19 +146,22 @@ fn hides_a_line(remark: Str) -> Bool {
   line_breaks.any(mark => remark.cut_text(mark).1 is some(rest) and not rest.is_blank())
 }
 
-type Entry = blank | empty(Tray) | transfer(Transfer)
+type Entry = blank | empty(Tray) | troughs(Tray) | transfer(Transfer)
 
 fn parse_entry(text: Str, line: Int) -> Entry {
   claim if succeeds {
     match result {
       :blank => is_blank(text)
       :empty(tray) => declares_empty(text, tray)
+      :troughs(tray) => declares_troughs(text, tray)
       :transfer(transfer) => transfer.line == line and asks_for(text, transfer)
     }
   }
 
   claim if fails Problem.hidden_line { has_line_break(text) } else if fails { is_malformed(text) }
-  claim not fails Problem.late_empty and not fails Problem.too_little
+  claim not fails Problem.late_empty and not fails Problem.late_troughs
+  claim not fails Problem.needs_trough and not fails Problem.needs_well
+  claim never fails Problem.too_little
 
   (content, comment) = text.cut('#')
   if comment is some(remark) and hides_a_line(remark) { fail Problem.hidden_line }
@@ -146,12 +169,27 @@ fn parse_entry(text: Str, line: Int) -> Entry {
   match content.words().list() {
     [] => :blank
     ["empty", tray] => :empty(parse_tray(tray))
+    ["troughs", tray] => :troughs(parse_tray(tray))
     [source, "->", target, volume] => {
       (from, to) = (parse_well(source), parse_well(target))
       if from == to { fail Problem.same_well }
       :transfer(Transfer { line, from, to, microliters: parse_volume(volume) })
     }
     else => fail Problem.bad_line
+  }
+}
+
+fn check_kinds(trough_trays: [Tray], transfer: Transfer) {
+  claim succeeds == suits_its_trays(transfer, trough_trays)
+  claim if fails BadLine { line, problem } {
+    line == transfer.line and problem is :needs_trough | :needs_well
+  }
+
+  for well in [transfer.from, transfer.to] {
+    if well.is_trough != trough_trays.has(well.tray) {
+      problem = if well.is_trough { Problem.needs_well } else { Problem.needs_trough }
+      fail BadLine { line: transfer.line, problem }
+    }
   }
 }
 
@@ -182,13 +220,13 @@ pub fn Worklist.parse(text: Str) -> Worklist {
 
   // Both writers work from this one reading, so the comparison can't catch a mistake in it.
   claim if succeeds {
-    is_reading_of(all_lines, result.empty_trays, result.transfers)
+    is_reading_of(all_lines, result.empty_trays, result.trough_trays, result.transfers)
   }
 
-  // A tray that's called empty after a transfer might not have been empty for it.
+  // What's declared of a tray after a transfer might not have been so for that transfer.
   claim if succeeds {
     every at, line in all_lines, transfer in result.transfers, tray: Tray {
-      if declares_empty(line, tray) { at + 1 < transfer.line }
+      if declares_empty(line, tray) or declares_troughs(line, tray) { at + 1 < transfer.line }
     }
   }
 
@@ -198,17 +236,24 @@ pub fn Worklist.parse(text: Str) -> Worklist {
       :hidden_line => has_line_break(all_lines[line - 1])
       :late_empty => (any tray: Tray { declares_empty(all_lines[line - 1], tray) })
         and any earlier in all_lines[..line - 1], transfer: Transfer { asks_for(earlier, transfer) }
+      :late_troughs => (any tray: Tray { declares_troughs(all_lines[line - 1], tray) })
+        and any earlier in all_lines[..line - 1], transfer: Transfer { asks_for(earlier, transfer) }
+      :needs_trough | :needs_well => any transfer: Transfer {
+        asks_for(all_lines[line - 1], transfer)
+          and (is_misnamed(transfer.from, all_lines[..line - 1])
+            or is_misnamed(transfer.to, all_lines[..line - 1]))
+      }
       :too_little => any transfer: Transfer { asks_for(all_lines[line - 1], transfer) }
       else => is_malformed(all_lines[line - 1])
     }
   }
 
-  var empty_trays = List<Tray>(), transfers = List<Transfer>()
+  var empty_trays = List<Tray>(), trough_trays = List<Tray>(), transfers = List<Transfer>()
   lines = text.trim_prefix("\u{feff}").lines()
   for index, entry_text in lines {
-    invariant is_reading_of(lines[..index], empty_trays, transfers)
+    invariant is_reading_of(lines[..index], empty_trays, trough_trays, transfers)
     invariant every at, done in lines[..index], transfer in transfers, tray: Tray {
-      if declares_empty(done, tray) { at + 1 < transfer.line }
+      if declares_empty(done, tray) or declares_troughs(done, tray) { at + 1 < transfer.line }
     }
 
     line = index + 1
@@ -218,10 +263,15 @@ pub fn Worklist.parse(text: Str) -> Worklist {
       // Further down, it could be mistaken for a step that swaps the tray for an empty one.
       :empty(_) if not transfers.is_empty() => fail BadLine { line, problem: :late_empty }
       :empty(tray) => empty_trays.push_unique(tray)
-      :transfer(transfer) => transfers.push(transfer)
+      :troughs(_) if not transfers.is_empty() => fail BadLine { line, problem: :late_troughs }
+      :troughs(tray) => trough_trays.push_unique(tray)
+      :transfer(transfer) => {
+        check_kinds(trough_trays, transfer)
+        transfers.push(transfer)
+      }
     }
   }
 
   check_volumes(empty_trays, transfers)
-  Worklist { empty_trays, transfers }
+  Worklist { empty_trays, trough_trays, transfers }
 }

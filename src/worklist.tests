@@ -6,9 +6,35 @@ test "a worklist has empty trays, transfers, comments and blank lines" {
   expect worklist.transfers == [Transfer { line: 5, from, to, microliters: 50 }]
 }
 
+test "a tray may hold troughs, and be empty too" {
+  start = each("troughs 1\nempty 1\ntroughs 01", "empty 1\ntroughs 1 # waste\ntroughs 1")
+  worklist = Worklist.parse("{start}\n2:B1 -> 1:t012 50")
+  expect worklist.empty_trays == [1] and worklist.trough_trays == [1]
+  expect worklist.transfers[0].to == Well { tray: 1, row: 0, column: 11, is_trough: true }
+}
+
+// The lines that declare the trays on which these transfers name troughs.
+fn declarations(transfers: [Transfer]) -> Text {
+  troughs = transfers.flat_map(it => [it.from, it.to]).filter(well => well.is_trough)
+  troughs.map(trough => "troughs {trough.tray}\n").join("")
+}
+
+// Expects the transfers to be read, up to any that names a well on a tray of troughs.
+fn expect_reading(text: Str, transfers: [Transfer]) {
+  wells = transfers.flat_map(it => [(it.line, it.from), (it.line, it.to)])
+  misnamed = wells.first_where(((_, well)) => {
+    not well.is_trough and wells.any(((_, other)) => other.is_trough and other.tray == well.tray)
+  })
+
+  match misnamed {
+    some((line, _)) => expect refusal(text) == (line, Problem.needs_trough)
+    none => expect Worklist.parse(text).transfers == transfers
+  }
+}
+
 test "a transfer reads back as it was printed" (transfer: Transfer) {
-  text = "{transfer.from} -> {transfer.to} {transfer.microliters}"
-  expect Worklist.parse(text).transfers == [Transfer { ..transfer, line: 1 }]
+  text = declarations([transfer]) + "{transfer.from} -> {transfer.to} {transfer.microliters}"
+  expect_reading(text, [Transfer { ..transfer, line: text.count("\n") + 1 }])
 }
 
 type Spacing = single | tabs | wide
@@ -20,7 +46,8 @@ fn Style.number(self, number: Int) -> Text {
 }
 
 fn Style.well(self, well: Well) -> Text {
-  letter = Char((if @is_lowercase { "abcdefgh" } else { "ABCDEFGH" })[well.row])
+  letters = if @is_lowercase { "abcdefght" } else { "ABCDEFGHT" }
+  letter = Char(letters[if well.is_trough { 8 } else { well.row }])
   "{@number(well.tray)}:{letter}{@number(well.column + 1)}"
 }
 
@@ -40,14 +67,16 @@ test "each transfer of a list is read once, however it's written" (
   entries: List<(Transfer, Style)>,
   has_last_break: Bool,
 ) {
-  var text = "", expected = List<Transfer>()
-  for (transfer, style) in entries {
+  // A long list with troughs nearly always has a well on one of their trays, and is refused.
+  has_troughs = each(false, true)
+  listed = entries.filter(((it, _)) => has_troughs or not (it.from.is_trough or it.to.is_trough))
+  var text = declarations(listed.map(entry => entry.0)), expected = List<Transfer>()
+  for (transfer, style) in listed {
     expected.push(Transfer { ..transfer, line: text.count("\n") + 1 })
     text.add(style.line(transfer))
   }
 
-  expect Worklist.parse(if has_last_break { text[..] } else { text.trim_end() }).transfers
-    == expected
+  expect_reading(if has_last_break { text[..] } else { text.trim_end() }, expected)
 }
 
 fn refusal(text: Str) -> (Int, Problem)? {
@@ -78,6 +107,18 @@ test refusal {
   "1:A1 -> 2:A1 99999999999999999999" => (1, :bad_volume)
   "1:A1 -> 1:a01 5"                   => (1, :same_well)
   "1:A1 -> 2:A1 5\nempty 3"           => (2, :late_empty)
+  "troughs"                           => (1, :bad_line)
+  "troughs 1 2"                       => (1, :bad_line)
+  "troughs 256"                       => (1, :bad_tray)
+  "troughs 1\n1:T0 -> 2:A1 5"         => (2, :bad_trough)
+  "troughs 1\n2:A1 -> 1:T13 5"        => (2, :bad_trough)
+  "troughs 1\n1:T -> 2:A1 5"          => (2, :bad_trough)
+  "troughs 1\n1:T1 -> 1:t01 5"        => (2, :same_well)
+  "troughs 1\n1:T1 -> 1:A1 5"         => (2, :needs_trough)
+  "troughs 1\n1:A3 -> 2:B1 5\nx"      => (2, :needs_trough)
+  "troughs 1\n1:T1 -> 2:T3 5"         => (2, :needs_well)
+  "1:T1 -> 2:A1 5\ntroughs 1"         => (1, :needs_well)
+  "1:A1 -> 2:A1 5\ntroughs 3"         => (2, :late_troughs)
 }
 
 test "transfers aren't lost in a comment if lines end with a lone CR" {
@@ -111,4 +152,10 @@ test "a well that starts empty can give only what it has received so far" {
   expect refusal(start + "2:A1 -> 3:A2 20") is none
   expect refusal(start + "2:A1 -> 3:A2 21\n1:A1 -> 2:A1 50") == (4, :too_little)
   expect refusal(start + "2:B1 -> 3:A2 1") == (4, :too_little)
+}
+
+test "a trough that starts empty can give only what it has received, from any rows to any" {
+  start = "troughs 3\nempty 3\n1:A1 -> 3:T1 50\n1:H1 -> 3:T1 50\n3:T1 -> 2:D1 60\n3:T1 -> 2:E1 40\n"
+  expect refusal(start) is none
+  expect refusal(start + "3:T1 -> 2:A1 1") == (7, :too_little)
 }
