@@ -21,6 +21,7 @@ typedef struct {
 } tip_state;
 
 typedef struct {
+  const bool *has_troughs; /* For each tray. */
   well_state wells[WELLS];
   tip_state tips[TIPS];
   unsigned mounted; /* A bit for each tip that's on the head. */
@@ -37,7 +38,8 @@ static well_state *state_of(robot_state *robot, run_well well) {
 }
 
 /* Finds the well under each mounted tip. Returns false if one of them isn't over a tray. */
-static bool place_head(unsigned mounted, const uint8_t *operands, run_well under[TIPS]) {
+static bool place_head(const robot_state *robot, const uint8_t *operands, run_well under[TIPS]) {
+  unsigned mounted = robot->mounted;
   int tray = operands[0], row = operands[1] >> 4, column = operands[1] & 15;
   if (tray == 0 || column >= COLUMNS) return false;
 
@@ -46,7 +48,7 @@ static bool place_head(unsigned mounted, const uint8_t *operands, run_well under
   for (int tip = first; tip < TIPS; tip++, row++) {
     if (!(mounted >> tip & 1)) continue;
     if (row >= ROWS) return false;
-    under[tip] = (run_well){(uint8_t)tray, (uint8_t)row, (uint8_t)column};
+    under[tip] = (run_well){(uint8_t)tray, robot->has_troughs[tray] ? 0 : (uint8_t)row, (uint8_t)column};
   }
   return true;
 }
@@ -93,7 +95,7 @@ static const char *draw(robot_state *robot, const uint8_t *operands) {
   if (!robot->mounted) return "the head has no tips";
   if (robot->held) return "the tips still hold liquid";
   if (volume == 0) return "nothing is drawn";
-  if (!place_head(robot->mounted, operands, under)) return "a tip is off the tray";
+  if (!place_head(robot, operands, under)) return "a tip is off the tray";
 
   for (int at = 0; at < TIPS; at++) {
     if (!(robot->mounted >> at & 1)) continue;
@@ -117,14 +119,21 @@ static const char *draw(robot_state *robot, const uint8_t *operands) {
 static const char *dispense(robot_state *robot, const uint8_t *operands) {
   run_well under[TIPS];
   if (!robot->held) return "there is nothing to dispense";
-  if (!place_head(robot->mounted, operands, under)) return "a tip is off the tray";
+  if (!place_head(robot, operands, under)) return "a tip is off the tray";
 
   for (int at = 0; at < TIPS; at++) {
     if (!(robot->mounted >> at & 1)) continue;
     tip_state *tip = &robot->tips[at];
     well_state *well = state_of(robot, under[at]);
     add_portion(well, (run_portion){under[at], tip->source, robot->held, tip->source_had_received, well->given});
-    if (well->is_mixed || !robot->tally.starts_empty[under[at].tray]) tip->is_soiled = true;
+  }
+
+  /* This comes after, since a tip in a trough touches what the other tips add. */
+  for (int at = 0; at < TIPS; at++) {
+    if (!(robot->mounted >> at & 1)) continue;
+    if (state_of(robot, under[at])->is_mixed || !robot->tally.starts_empty[under[at].tray]) {
+      robot->tips[at].is_soiled = true;
+    }
   }
 
   robot->held = 0;
@@ -183,7 +192,8 @@ static void gather_portions(robot_state *robot) {
   }
 }
 
-const char *run_read(const uint8_t *bytes, size_t size, run_tally *tally, size_t *offset) {
+const char *run_read(const uint8_t *bytes, size_t size, const bool has_troughs[UINT8_MAX + 1],
+                     run_tally *tally, size_t *offset) {
   *offset = 0;
   if (size < RUN_MAGIC_SIZE + RUN_CRC_SIZE || memcmp(bytes, RUN_MAGIC, RUN_MAGIC_SIZE) != 0) {
     return "it isn't a run file";
@@ -197,6 +207,7 @@ const char *run_read(const uint8_t *bytes, size_t size, run_tally *tally, size_t
 
   robot_state *robot = calloc(1, sizeof *robot);
   if (!robot) abort();
+  robot->has_troughs = has_troughs;
   *offset = RUN_MAGIC_SIZE;
   const char *problem = follow_steps(robot, bytes, end, offset);
   if (!problem) {

@@ -13,6 +13,9 @@
  * Trays are numbered from 1. A well's byte has its row in the high four bits and its column in the
  * low four, both from 0. It names the well under the mounted tip with the lowest number. The head
  * is rigid, so a tip whose number is n higher is n rows further down the same column.
+ *
+ * A tray may hold troughs in place of wells, each of which runs under all the rows of a column. The
+ * file doesn't say which trays do. Both writers name row 0 at a trough.
  */
 #ifndef RUNFILE_H
 #define RUNFILE_H
@@ -60,7 +63,9 @@ typedef struct {
 } run_tally;
 
 /* The reader. It follows a file as the robot would. On success it returns NULL, and the caller
- * frees tally->portions. Otherwise it returns what's wrong, and sets *offset to where. */
-const char *run_read(const uint8_t *bytes, size_t size, run_tally *tally, size_t *offset);
+ * frees tally->portions. Otherwise it returns what's wrong, and sets *offset to where. It counts a
+ * trough as the well in row 0, whichever rows the tips enter it in. */
+const char *run_read(const uint8_t *bytes, size_t size, const bool has_troughs[UINT8_MAX + 1],
+                     run_tally *tally, size_t *offset);
 
 #endif

@@ -31,8 +31,8 @@ pub Mismatch is Shown {
   }
 }
 
-fn read_version(writer: Str, file: [u8]) -> Version {
-  tally = Legacy.read(file) catch e { fail Mismatch.unreadable(writer, e) }
+fn read_version(writer: Str, file: [u8], trough_trays: [Tray]) -> Version {
+  tally = Legacy.read(file, trough_trays) catch e { fail Mismatch.unreadable(writer, e) }
   Version { tally, byte_count: file.size }
 }
 
@@ -60,15 +60,17 @@ fn differing_tray(a: [Tray], b: [Tray]) -> Tray? {
 pub fn compare(worklist: Worklist, new_file: [u8]) -> Comparison {
   // The two tallies are the reader's, of the new file and of the old writer's for this worklist.
   claim if succeeds {
-    any Legacy.read(file) returned tally { file == new_file and tally == result.newer.tally }
+    any Legacy.read(file, trough_trays) returned tally {
+      file == new_file and trough_trays == worklist.trough_trays and tally == result.newer.tally
+    }
   }
 
   claim if succeeds {
     any Legacy.write(empty_trays, transfers) returned old_file {
       empty_trays == worklist.empty_trays
         and transfers == worklist.transfers
-        and any Legacy.read(file) returned tally {
-          file == old_file and tally == result.older.tally
+        and any Legacy.read(file, trough_trays) returned tally {
+          file == old_file and trough_trays == worklist.trough_trays and tally == result.older.tally
         }
     }
   }
@@ -80,8 +82,9 @@ pub fn compare(worklist: Worklist, new_file: [u8]) -> Comparison {
     }
   }
 
-  older = read_version("old", Legacy.write(worklist.empty_trays, worklist.transfers))
-  newer = read_version("new", new_file)
+  older_file = Legacy.write(worklist.empty_trays, worklist.transfers)
+  older = read_version("old", older_file, worklist.trough_trays)
+  newer = read_version("new", new_file, worklist.trough_trays)
   if newer.tally.portions != older.tally.portions {
     fail Mismatch.differs(differing_well(older.tally.portions, newer.tally.portions))
   }

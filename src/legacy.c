@@ -6,7 +6,10 @@
 #include "stet.h"
 
 static run_well to_run_well(Well well) { return (run_well){well.tray, well.row, well.column}; }
-static Well from_run_well(run_well well) { return (Well){well.tray, well.row, well.column}; }
+
+static Well from_run_well(run_well well, const bool *has_troughs) {
+  return (Well){well.tray, well.row, well.column, has_troughs[well.tray]};
+}
 
 static Bytes legacy_write(Bytes empty_trays, TransferList transfers) {
   run_writer writer;
@@ -23,18 +26,21 @@ static Bytes legacy_write(Bytes empty_trays, TransferList transfers) {
   return file;
 }
 
-static StetOutcome legacy_read(Bytes file, StetOutcome ok(Tally result)) {
+static StetOutcome legacy_read(Bytes file, Bytes trough_trays, StetOutcome ok(Tally result)) {
+  bool has_troughs[UINT8_MAX + 1] = {false};
+  for (size_t at = 0; at < trough_trays.size; at++) has_troughs[trough_trays.data[at]] = true;
+
   run_tally tally;
   size_t offset;
-  const char *problem = run_read(file.data, file.size, &tally, &offset);
+  const char *problem = run_read(file.data, file.size, has_troughs, &tally, &offset);
   if (problem) return fail_with_BadFile((BadFile){.offset = offset, .problem = stet_string(problem)});
 
   PortionList portions = {0};
   for (size_t at = 0; at < tally.portion_count; at++) {
     run_portion portion = tally.portions[at];
     stet_push(&portions, (Portion){
-      .to = from_run_well(portion.to),
-      .from = from_run_well(portion.from),
+      .to = from_run_well(portion.to, has_troughs),
+      .from = from_run_well(portion.from, has_troughs),
       .microliters = portion.microliters,
       .source_had_received = portion.source_had_received,
       .target_had_given = portion.target_had_given,

@@ -27,6 +27,6 @@ pub port Legacy {
   // Writes each transfer as one move, with one new tip, however large its volume is.
   write(empty_trays: [Tray], transfers: [Transfer]) readonly -> List<u8>
 
-  // Follows a run file as the robot would.
-  read(file: [u8]) readonly -> Tally fails BadFile
+  // Follows a run file as the robot would. The file doesn't say which trays hold troughs.
+  read(file: [u8], trough_trays: [Tray]) readonly -> Tally fails BadFile
 }

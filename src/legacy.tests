@@ -41,12 +41,12 @@ fn trip(from: u8, to: u8, microliters: u8 = 10) -> List<u8> {
 
 fn read_with_one_tip(trips: [List<u8>], empty_trays: [u8] = []) -> Tally {
   declarations = empty_trays.flat_map(tray => [u8(1), tray])
-  Legacy.read(file_of(concat([declarations, [2, 1], trips.join([]), [5]])))
+  Legacy.read(file_of(concat([declarations, [2, 1], trips.join([]), [5]])), [])
 }
 
 test "the reader puts each mounted tip over its own row" {
   // Tips 1 and 3 draw 300 µl at A2 of tray 1, and dispense at F12 of tray 2.
-  tally = Legacy.read(file_of([2, 0b1010, 3, 1, 0x01, 44, 1, 4, 2, 0x5b, 5]))
+  tally = Legacy.read(file_of([2, 0b1010, 3, 1, 0x01, 44, 1, 4, 2, 0x5b, 5]), [])
   portions: List<Portion> = [
     portion(well(2, 5, 11), well(1, 0, 1), 300),
     portion(well(2, 7, 11), well(1, 2, 1), 300),
@@ -92,8 +92,35 @@ test "the reader counts a tip that takes a source's earlier contents back into i
   expect read_with_one_tip([before, change, trip(1, 4), trip(1, 2)], [2, 4]).carryovers == 0
 }
 
+fn trough(tray: Tray, column: u8) -> Well { Well { tray, row: 0, column, is_trough: true } }
+
+test "the old writer enters a trough in row A" {
+  transfer = Transfer { line: 1, from: trough(1, 0), to: trough(1, 11), microliters: 5 }
+  expect Legacy.write([], [transfer]) == file_of([2, 1, 3, 1, 0x00, 5, 0, 4, 1, 0x0b, 5])
+}
+
+test "the reader counts a trough as one well, whichever rows the tips enter it in" {
+  // Two tips go from a column of wells to a trough, and then from other rows of it to wells.
+  (into, out_of) = ([u8(3), 1, 0x00, 9, 0, 4, 2, 0x31], [u8(3), 2, 0x51, 4, 0, 4, 3, 0x00])
+  expect Legacy.read(file_of(concat([[2, 0b101], into, out_of, [5]])), [2]).portions == [
+    portion(trough(2, 1), well(1, 0, 0), 9),
+    portion(trough(2, 1), well(1, 2, 0), 9),
+    portion(well(3, 0, 0), trough(2, 1), 4, received: 18),
+    portion(well(3, 2, 0), trough(2, 1), 4, received: 18),
+  ]
+}
+
+test "a tip in a trough touches what the other tips add in that move" {
+  file = file_of(concat([[1, 2, 2, 0b11], trip(1, 2), trip(1, 2), [5]]))
+  expect Legacy.read(file, []).carryovers == 0
+  expect Legacy.read(file, [2]).carryovers == 2
+
+  // From one trough, they all add the same liquid.
+  expect Legacy.read(file, [1, 2]).carryovers == 0
+}
+
 fn problem_with(file: [u8]) -> Text {
-  _ = Legacy.read(file) catch e { return "{e.offset}: {e.problem}" }
+  _ = Legacy.read(file, []) catch e { return "{e.offset}: {e.problem}" }
   "none"
 }
 

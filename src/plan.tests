@@ -43,7 +43,7 @@ test "buffer and then sample takes 108 moves and 97 tips, however it's listed" {
   samples = wells.map(well => "2:{well} -> 3:{well} 5")
   well_by_well = List.filled_by(96, at => "{buffer[at]}, {samples[at]}")
   lines = if each(true, false) { well_by_well } else { buffer + samples }
-  tally = Legacy.read(run_file.encode(Plan(parsed("empty 3, {lines.join(",")}"))))
+  tally = Legacy.read(run_file.encode(Plan(parsed("empty 3, {lines.join(",")}"))), [])
   expect (tally.moves, tally.tips) == (108, 97)
 }
 
@@ -88,7 +88,7 @@ test "a protocol takes no more moves for many rows than for one, however they're
     steps_done[row] += 1
   }
 
-  tally = Legacy.read(run_file.encode(Plan(Worklist.parse(text))))
+  tally = Legacy.read(run_file.encode(Plan(Worklist.parse(text))), [])
   expect tally.moves == protocol.sum(step => step.microliters.ceil_div(200))
 }
 
@@ -137,7 +137,7 @@ test "the run file is the better of the list's own and the one for sorting it by
   lines = "empty 3, {lines_for(transfers)}"
   as_listed = run_file.encode(listed_plan(lines))
   sorted = run_file.encode(listed_plan("empty 3, {lines_for(slowly_by_round(transfers))}"))
-  (first, second) = (Legacy.read(as_listed), Legacy.read(sorted))
+  (first, second) = (Legacy.read(as_listed, []), Legacy.read(sorted, []))
   is_better =
     second.moves < first.moves or (second.moves == first.moves and second.tips < first.tips)
   expect run_file.encode(Plan(parsed(lines))) == if is_better { sorted } else { as_listed }

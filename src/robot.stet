@@ -3,7 +3,7 @@
 import crc
 import ./worklist { Well }
 
-// A well, if it's on a tray.
+// Where a tip goes down, if it's on a tray.
 pub spec data Place { tray: Int, row: Int, column: Int }
 
 pub spec fn place_of(well: Well) -> Place {
@@ -39,6 +39,15 @@ pub spec fn lowest_tip(tips: u8) -> Int {
 // The head is rigid, so a tip whose number is n higher is n rows further down.
 pub spec fn under(tips: u8, head: Place, tip: Int) -> Place {
   Place { ..head, row: head.row + tip - lowest_tip(tips) }
+}
+
+// The well that a tip is in. A trough is one well whichever row that's in, and goes by the first.
+pub spec fn well_under(tips: u8, head: Place, tip: Int, trough_trays: [u8]) -> Place {
+  if trough_trays.any(tray => tray == head.tray) {
+    Place { ..head, row: 0 }
+  } else {
+    under(tips, head, tip)
+  }
 }
 
 pub spec fn is_on_a_tray(tips: u8, head: Place) -> Bool {
@@ -114,39 +123,56 @@ pub spec fn after_file(file: [u8]) -> Robot? {
   if robot.has_ended { robot } else { none }
 }
 
-// The trip has a tip that goes from the one well to the other.
-pub spec fn carries(trip: Trip, from: Place, to: Place) -> Bool {
-  any tip in 0..8 {
-    is_mounted(trip.tips, tip)
-      and under(trip.tips, trip.from, tip) == from
-      and under(trip.tips, trip.to, tip) == to
-  }
+pub spec fn source_of(trip: Trip, tip: Int, trough_trays: [u8]) -> Place {
+  well_under(trip.tips, trip.from, tip, trough_trays)
+}
+
+pub spec fn target_of(trip: Trip, tip: Int, trough_trays: [u8]) -> Place {
+  well_under(trip.tips, trip.to, tip, trough_trays)
+}
+
+// The microliters that a tip takes from the one well to the other.
+pub spec fn carried(trip: Trip, tip: Int, from: Place, to: Place, trough_trays: [u8]) -> Int {
+  is_counted = is_mounted(trip.tips, tip)
+    and source_of(trip, tip, trough_trays) == from
+    and target_of(trip, tip, trough_trays) == to
+  if is_counted { trip.microliters } else { 0 }
 }
 
 // The microliters that one well receives from another.
-pub spec fn received(trips: [Trip], from: Place, to: Place) -> Int {
-  trips.sum(trip => if carries(trip, from, to) { trip.microliters } else { 0 })
+pub spec fn received(trips: [Trip], from: Place, to: Place, trough_trays: [u8]) -> Int {
+  trips.sum(trip => range_list(0, 8).sum(tip => carried(trip, tip, from, to, trough_trays)))
 }
 
 // In these trips, the well receives from no other source.
-pub spec fn is_filled_only_from(trips: [Trip], source: Place, well: Place) -> Bool {
+pub spec fn is_filled_only_from(
+  trips: [Trip],
+  source: Place,
+  well: Place,
+  trough_trays: [u8],
+) -> Bool {
   every trip in trips, tip in 0..8 {
-    if is_mounted(trip.tips, tip) and under(trip.tips, trip.to, tip) == well {
-      under(trip.tips, trip.from, tip) == source
+    if is_mounted(trip.tips, tip) and target_of(trip, tip, trough_trays) == well {
+      source_of(trip, tip, trough_trays) == source
     }
   }
 }
 
-pub spec fn fills(trip: Trip, well: Place) -> Bool {
+pub spec fn fills(trip: Trip, well: Place, trough_trays: [u8]) -> Bool {
   any tip in 0..8 {
-    is_mounted(trip.tips, tip) and under(trip.tips, trip.to, tip) == well
+    is_mounted(trip.tips, tip) and target_of(trip, tip, trough_trays) == well
   }
 }
 
 // In these trips, nothing is added to the source once the well has begun to be filled.
-pub spec fn is_source_unchanged(trips: [Trip], source: Place, well: Place) -> Bool {
+pub spec fn is_source_unchanged(
+  trips: [Trip],
+  source: Place,
+  well: Place,
+  trough_trays: [u8],
+) -> Bool {
   every later in 0..trips.size, earlier in 0..=later {
-    not (fills(trips[earlier], well) and fills(trips[later], source))
+    not (fills(trips[earlier], well, trough_trays) and fills(trips[later], source, trough_trays))
   }
 }
 
@@ -155,27 +181,27 @@ pub spec fn is_source_unchanged(trips: [Trip], source: Place, well: Place) -> Bo
 pub spec fn is_fit_to_reuse(
   trips: [Trip],
   empty_trays: [u8],
+  trough_trays: [u8],
   tip: Int,
   earlier: Int,
   later: Int,
 ) -> Bool {
   require 0 <= earlier < later < trips.size
 
-  (first, second) = (trips[earlier], trips[later])
-  source = under(first.tips, first.from, tip)
-  target = under(first.tips, first.to, tip)
-  under(second.tips, second.from, tip) == source
+  source = source_of(trips[earlier], tip, trough_trays)
+  target = target_of(trips[earlier], tip, trough_trays)
+  source_of(trips[later], tip, trough_trays) == source
     and empty_trays.any(tray => tray == target.tray)
-    and is_filled_only_from(trips[..earlier + 1], source, target)
-    and is_source_unchanged(trips[..earlier + 1], source, target)
+    and is_filled_only_from(trips[..earlier + 1], source, target, trough_trays)
+    and is_source_unchanged(trips[..earlier + 1], source, target, trough_trays)
 }
 
 // No tip takes anything into a source but the liquid that's already in it.
-pub spec fn keeps_samples_apart(trips: [Trip], empty_trays: [u8]) -> Bool {
+pub spec fn keeps_samples_apart(trips: [Trip], empty_trays: [u8], trough_trays: [u8]) -> Bool {
   every later in 0..trips.size, earlier in 0..later, tip in 0..8 {
     are_tips_kept = every at in earlier + 1..=later { not trips[at].has_new_tips }
     if are_tips_kept and is_mounted(trips[earlier].tips, tip) {
-      is_fit_to_reuse(trips, empty_trays, tip, earlier, later)
+      is_fit_to_reuse(trips, empty_trays, trough_trays, tip, earlier, later)
     }
   }
 }

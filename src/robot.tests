@@ -2,6 +2,7 @@
 // check that they agree, on good files and on bad ones.
 import random
 import ./legacy { Legacy, Tally }
+import ./worklist { Tray }
 
 fn file_of(steps: [u8]) -> List<u8> {
   var file = concat(["PRF1", steps, [0]])
@@ -9,8 +10,13 @@ fn file_of(steps: [u8]) -> List<u8> {
   file
 }
 
-fn tally_of(file: [u8]) -> Tally? {
-  Legacy.read(file) catch _ { none }
+fn random_trough_trays(edit rng: random.Rng) -> List<Tray> {
+  trays: List<Tray> = [1, 2]
+  trays.filter(_ => rng.below(3) == 0)
+}
+
+fn tally_of(file: [u8], trough_trays: [Tray]) -> Tally? {
+  Legacy.read(file, trough_trays) catch _ { none }
 }
 
 // A tray and a well. There are so few that tips often go back to one.
@@ -36,13 +42,13 @@ fn random_steps(edit rng: random.Rng) -> List<u8> {
   steps
 }
 
-spec fn is_tally_of(tally: Tally, robot: Robot) -> Bool {
+spec fn is_tally_of(tally: Tally, robot: Robot, trough_trays: [u8]) -> Bool {
   (every tray in 0..256 {
     tally.empty_trays.any(each => each == tray) == robot.empty_trays.any(each => each == tray)
   })
     and tally.moves == robot.trips.size
     and tally.largest_draw == (robot.trips.map(trip => trip.microliters).max() else 0)
-    and (tally.carryovers == 0) == keeps_samples_apart(robot.trips, robot.empty_trays)
+    and (tally.carryovers == 0) == keeps_samples_apart(robot.trips, robot.empty_trays, trough_trays)
     and tally.portions.sum(portion => portion.microliters) == robot.trips.sum(
       trip => trip.microliters * range_list(0, 8).count(tip => is_mounted(trip.tips, tip))
     )
@@ -52,13 +58,13 @@ spec fn is_tally_of(tally: Tally, robot: Robot) -> Bool {
         other.microliters
       } else {
         0
-      }) == received(robot.trips, place_of(from), place_of(to))
+      }) == received(robot.trips, place_of(from), place_of(to), trough_trays)
     }
 }
 
-spec fn agrees_with_robot(found: Tally?, file: [u8]) -> Bool {
+spec fn agrees_with_robot(found: Tally?, file: [u8], trough_trays: [u8]) -> Bool {
   match (found, after_file(file)) {
-    (some(tally), some(robot)) => is_tally_of(tally, robot)
+    (some(tally), some(robot)) => is_tally_of(tally, robot, trough_trays)
     (none, none) => true
     else => false
   }
@@ -67,9 +73,10 @@ spec fn agrees_with_robot(found: Tally?, file: [u8]) -> Bool {
 test "the reader and the robot agree on what a file does" (seed: u64) {
   var rng = random.new(seed)
   file = file_of(random_steps(edit rng))
-  found = tally_of(file)
+  trough_trays = random_trough_trays(edit rng)
+  found = tally_of(file, trough_trays)
   expect found is not none
-  claim agrees_with_robot(found, file)
+  claim agrees_with_robot(found, file, trough_trays)
 }
 
 test "they agree on a file with a wrong, missing or extra byte in its steps" (seed: u64) {
@@ -82,6 +89,7 @@ test "they agree on a file with a wrong, missing or extra byte in its steps" (se
   }
 
   file = file_of(steps)
-  found = tally_of(file)
-  claim agrees_with_robot(found, file)
+  trough_trays = random_trough_trays(edit rng)
+  found = tally_of(file, trough_trays)
+  claim agrees_with_robot(found, file, trough_trays)
 }

@@ -3,91 +3,109 @@
 import ./moves { Move, moved }
 import ./plan { Plan }
 import ./robot {
-  Place, Robot, Trip, after_file, carries, fills, is_source_unchanged, is_filled_only_from,
+  Place, Robot, Trip, after_file, carried, fills, is_source_unchanged, is_filled_only_from,
   is_fit_to_reuse, is_mounted, keeps_samples_apart, place_of, received, under,
 }
 import ./run_file { encode, has_followed, makes }
 import ./tips { adds_to }
-import ./worklist { Transfer, Well, Worklist, delivered }
+import ./worklist { Transfer, Tray, Well, Worklist, delivered, is_on_its_tray, suits_its_trays }
 
 pub proof fn run_file_keeps_the_rules(worklist: Worklist) {
   claim after_file(encode(Plan(worklist))) is some(robot)
-    and keeps_samples_apart(robot.trips, worklist.empty_trays)
+    and keeps_samples_apart(robot.trips, worklist.empty_trays, worklist.trough_trays)
     and (every trip in robot.trips { trip.microliters <= 200 })
     and every from: Well, to: Well {
-      received(robot.trips, place_of(from), place_of(to))
-        == delivered(worklist.transfers, from, to, Int.max_value())
+      if is_on_its_tray(from, worklist.trough_trays) and is_on_its_tray(to, worklist.trough_trays) {
+        received(robot.trips, place_of(from), place_of(to), worklist.trough_trays)
+          == delivered(worklist.transfers, from, to, Int.max_value())
+      }
     }
 
-  plan = Plan(worklist)
+  (plan, trough_trays) = (Plan(worklist), worklist.trough_trays)
   if after_file(encode(plan)) is some(robot) {
-    samples_stay_apart(robot, plan)
+    samples_stay_apart(robot, plan, trough_trays)
     prove every at, trip in robot.trips {
       trip.microliters == plan.moves[at].transfers[0].microliters
     }
 
     prove every from: Well, to: Well {
-      received(robot.trips, place_of(from), place_of(to))
-        == moved(plan.moves, from, to, Int.max_value())
+      if is_on_its_tray(from, trough_trays) and is_on_its_tray(to, trough_trays) {
+        received(robot.trips, place_of(from), place_of(to), trough_trays)
+          == moved(plan.moves, from, to, Int.max_value())
+      }
     } by {
-      trips_deliver(robot.trips, plan.moves, from, to)
+      trips_deliver(robot.trips, plan.moves, from, to, trough_trays)
     }
   }
 }
 
-proof fn trips_deliver(trips: [Trip], moves: [Move], from: Well, to: Well) {
+spec fn suit_their_trays(moves: [Move], trough_trays: [Tray]) -> Bool {
+  every move in moves, transfer in move.transfers { suits_its_trays(transfer, trough_trays) }
+}
+
+proof fn trips_deliver(trips: [Trip], moves: [Move], from: Well, to: Well, trough_trays: [Tray]) {
+  require suit_their_trays(moves, trough_trays)
+  require is_on_its_tray(from, trough_trays) and is_on_its_tray(to, trough_trays)
   require trips.size == moves.size
   require every at in 0..trips.size { makes(trips[at], moves[at]) }
-  claim received(trips, place_of(from), place_of(to)) == moved(moves, from, to, Int.max_value())
+  claim received(trips, place_of(from), place_of(to), trough_trays)
+    == moved(moves, from, to, Int.max_value())
 
   if trips.size > 0 {
     last = trips.size - 1
-    trips_deliver(trips[..last], moves[..last], from, to)
-    trip_delivers(trips[last], moves[last], from, to)
+    trips_deliver(trips[..last], moves[..last], from, to, trough_trays)
+    trip_delivers(trips[last], moves[last], from, to, trough_trays)
   }
 }
 
-// No two transfers of a move have the same source, so at most one of them counts.
-proof fn trip_delivers(trip: Trip, move: Move, from: Well, to: Well) {
+// Each mounted tip makes just one of the move's transfers.
+proof fn trip_delivers(trip: Trip, move: Move, from: Well, to: Well, trough_trays: [Tray]) {
+  require every transfer in move.transfers { suits_its_trays(transfer, trough_trays) }
+  require is_on_its_tray(from, trough_trays) and is_on_its_tray(to, trough_trays)
   require makes(trip, move)
   claim delivered(move.transfers, from, to, Int.max_value())
-    == if carries(trip, place_of(from), place_of(to)) { trip.microliters } else { 0 }
+    == range_list(0, 8).sum(tip => carried(trip, tip, place_of(from), place_of(to), trough_trays))
 }
 
-proof fn samples_stay_apart(robot: Robot, plan: Plan) {
+proof fn samples_stay_apart(robot: Robot, plan: Plan, trough_trays: [Tray]) {
+  require suit_their_trays(plan.moves, trough_trays)
   require has_followed(robot, plan, plan.moves.size)
-  claim keeps_samples_apart(robot.trips, plan.empty_trays)
+  claim keeps_samples_apart(robot.trips, plan.empty_trays, trough_trays)
 
   trips = robot.trips
   prove every later in 0..trips.size, earlier in 0..later, tip in 0..8 {
     if (every at in earlier + 1..=later { not trips[at].has_new_tips })
         and is_mounted(trips[earlier].tips, tip) {
-      is_fit_to_reuse(trips, plan.empty_trays, tip, earlier, later)
+      is_fit_to_reuse(trips, plan.empty_trays, trough_trays, tip, earlier, later)
     }
   } by {
-    tip_stays_clean(robot, plan, tip, earlier, later)
+    tip_stays_clean(robot, plan, trough_trays, tip, earlier, later)
   }
 }
 
 // The tip makes the transfer from its own row, which is the one that the plan's tip rule follows.
-proof fn tip_stays_clean(robot: Robot, plan: Plan, tip: Int, earlier: Int, later: Int) {
+proof fn tip_stays_clean(
+  robot: Robot,
+  plan: Plan,
+  trough_trays: [Tray],
+  tip: Int,
+  earlier: Int,
+  later: Int,
+) {
+  require suit_their_trays(plan.moves, trough_trays)
   require has_followed(robot, plan, plan.moves.size)
   require 0 <= earlier < later < robot.trips.size
   require every at in earlier + 1..=later { not robot.trips[at].has_new_tips }
   require is_mounted(robot.trips[earlier].tips, tip)
-  claim is_fit_to_reuse(robot.trips, plan.empty_trays, tip, earlier, later)
+  claim is_fit_to_reuse(robot.trips, plan.empty_trays, trough_trays, tip, earlier, later)
 
   first =
     plan.moves[earlier].transfers.first_where(transfer => transfer.from.row == tip) else return
   source_is_kept(plan, first.from, earlier, later)
 
-  filled_only_from(robot.trips[..earlier + 1], plan.moves[..earlier + 1], first.from, first.to)
-  source_stays_unchanged(
-    robot.trips[..earlier + 1],
-    plan.moves[..earlier + 1],
-    first.from,
-    first.to,
-  )
+  (trips, moves) = (robot.trips[..earlier + 1], plan.moves[..earlier + 1])
+  filled_only_from(trips, moves, first.from, first.to, trough_trays)
+  source_stays_unchanged(trips, moves, first.from, first.to, trough_trays)
 }
 
 // A tip is never left idle between changes, so the later move has a transfer for it too.
@@ -100,26 +118,45 @@ proof fn source_is_kept(plan: Plan, source: Well, earlier: Int, later: Int) {
   if earlier < later { source_is_kept(plan, source, earlier, later - 1) }
 }
 
-proof fn filled_only_from(trips: [Trip], moves: [Move], source: Well, well: Well) {
+proof fn filled_only_from(
+  trips: [Trip],
+  moves: [Move],
+  source: Well,
+  well: Well,
+  trough_trays: [Tray],
+) {
+  require suit_their_trays(moves, trough_trays)
+  require is_on_its_tray(source, trough_trays) and is_on_its_tray(well, trough_trays)
   require trips.size == moves.size
   require every at in 0..trips.size { makes(trips[at], moves[at]) }
   require every move in moves, other in move.transfers {
     if other.to == well { other.from == source }
   }
 
-  claim is_filled_only_from(trips, place_of(source), place_of(well))
+  claim is_filled_only_from(trips, place_of(source), place_of(well), trough_trays)
 }
 
-proof fn source_stays_unchanged(trips: [Trip], moves: [Move], source: Well, well: Well) {
+proof fn source_stays_unchanged(
+  trips: [Trip],
+  moves: [Move],
+  source: Well,
+  well: Well,
+  trough_trays: [Tray],
+) {
+  require suit_their_trays(moves, trough_trays)
+  require is_on_its_tray(source, trough_trays) and is_on_its_tray(well, trough_trays)
   require trips.size == moves.size
   require every at in 0..trips.size { makes(trips[at], moves[at]) }
   require every later in 0..moves.size, earlier in 0..=later {
     not (adds_to(moves[earlier], well) and adds_to(moves[later], source))
   }
 
-  claim is_source_unchanged(trips, place_of(source), place_of(well))
+  claim is_source_unchanged(trips, place_of(source), place_of(well), trough_trays)
 
   prove every at in 0..trips.size, any_well: Well {
-    if fills(trips[at], place_of(any_well)) { adds_to(moves[at], any_well) }
+    if is_on_its_tray(any_well, trough_trays)
+        and fills(trips[at], place_of(any_well), trough_trays) {
+      adds_to(moves[at], any_well)
+    }
   }
 }

@@ -24,5 +24,5 @@ test "each step is packed as legacy/runfile.h says" {
     [5, 0],
   ])
 
-  expect Legacy.read(file).tips == 3
+  expect Legacy.read(file, []).tips == 3
 }

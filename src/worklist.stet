@@ -29,10 +29,13 @@ pub type Worklist {
   claim is_in_order(@transfers)
   claim never_runs_dry(@empty_trays, @transfers)
 
-// It names troughs on the trays that hold them, and wells on the others.
+// A tray has either troughs or wells.
+pub spec fn is_on_its_tray(well: Well, trough_trays: [Tray]) -> Bool {
+  well.is_trough == trough_trays.has(well.tray)
+}
+
 pub spec fn suits_its_trays(transfer: Transfer, trough_trays: [Tray]) -> Bool {
-  transfer.from.is_trough == trough_trays.has(transfer.from.tray)
-    and transfer.to.is_trough == trough_trays.has(transfer.to.tray)
+  is_on_its_tray(transfer.from, trough_trays) and is_on_its_tray(transfer.to, trough_trays)
 }
 
 pub spec fn is_in_order(transfers: [Transfer]) -> Bool {

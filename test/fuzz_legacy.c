@@ -139,7 +139,9 @@ static bool try_reading(const sample *file, bool is_whole) {
   if (file->size > 0) memcpy(bytes, file->bytes, file->size);
   run_tally tally;
   size_t offset;
-  const char *problem = run_read(bytes, file->size, &tally, &offset);
+  bool has_troughs[UINT8_MAX + 1] = {false};
+  for (unsigned left = below(3); left > 0; left--) has_troughs[between(1, 255)] = true;
+  const char *problem = run_read(bytes, file->size, has_troughs, &tally, &offset);
   free(bytes);
   if (problem) {
     EXPECT(offset <= file->size);
@@ -151,6 +153,8 @@ static bool try_reading(const sample *file, bool is_whole) {
   for (size_t at = 0; at < tally.portion_count; at++) {
     run_portion portion = tally.portions[at];
     EXPECT(is_on_a_tray(portion.from) && is_on_a_tray(portion.to) && portion.microliters > 0);
+    EXPECT(!has_troughs[portion.from.tray] || portion.from.row == 0);
+    EXPECT(!has_troughs[portion.to.tray] || portion.to.row == 0);
     microliters += portion.microliters;
   }
   free(tally.portions);
