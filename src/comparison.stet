@@ -6,9 +6,27 @@ import ./worklist { Tray, Well, Worklist }
 pub data Version { tally: Tally, byte_count: Size }
 
 pub type Comparison { pub readonly older: Version, pub readonly newer: Version }
-  claim @newer.tally.portions == @older.tally.portions
+  claim are_alike(@older.tally.portions, @newer.tally.portions)
   claim @newer.tally.carryovers == 0
   claim @newer.tally.largest_draw <= tip_capacity
+
+// Wells get the same portions in the same order. A trough's additions between two draws may come in
+// any order, so there the parts of one transfer may be apart, and only their totals have to agree.
+spec fn are_alike(older: [Portion], newer: [Portion]) -> Bool {
+  older.filter(portion => not portion.to.is_trough)
+      == newer.filter(portion => not portion.to.is_trough)
+    and every kind: Portion {
+      if kind.to.is_trough { total_like(older, kind) == total_like(newer, kind) }
+    }
+}
+
+// The microliters in the portions that differ from this one only in volume.
+spec fn total_like(portions: [Portion], kind: Portion) -> Int {
+  portions.sum(portion => {
+    is_counted = Portion { ..portion, microliters: 0 } == Portion { ..kind, microliters: 0 }
+    if is_counted { portion.microliters } else { 0 }
+  })
+}
 
 // Each of these is a bug in one of the writers, or in the reader.
 pub type Mismatch =
@@ -52,6 +70,50 @@ fn differing_well(older: [Portion], newer: [Portion]) -> Well {
   newer[at].to
 }
 
+// Adds up the portions of each kind that went into troughs. A key's own volume is 0.
+fn trough_totals(portions: [Portion]) -> Map<Portion, Int> {
+  claim every kind: Portion {
+    if kind.to.is_trough {
+      (result.get(Portion { ..kind, microliters: 0 }) else 0) == total_like(portions, kind)
+    }
+  }
+
+  var totals = Map<Portion, Int>()
+  for at, portion in portions {
+    invariant every kind: Portion {
+      if kind.to.is_trough {
+        (totals.get(Portion { ..kind, microliters: 0 }) else 0) == total_like(portions[..at], kind)
+      }
+    }
+
+    if portion.to.is_trough {
+      totals.get_or_insert(Portion { ..portion, microliters: 0 }, 0) += portion.microliters
+    }
+  }
+
+  totals
+}
+
+fn check_portions(older: [Portion], newer: [Portion]) {
+  claim if succeeds { are_alike(older, newer) }
+
+  if older == newer { return }
+  older_wells = older.filter(portion => not portion.to.is_trough)
+  newer_wells = newer.filter(portion => not portion.to.is_trough)
+  if older_wells != newer_wells {
+    fail Mismatch.differs(differing_well(older_wells, newer_wells))
+  }
+
+  (older_totals, newer_totals) = (trough_totals(older), trough_totals(newer))
+  for kind, total in older_totals {
+    if newer_totals.get(kind) != total { fail Mismatch.differs(kind.to) }
+  }
+
+  for kind, _ in newer_totals {
+    if not older_totals.has(kind) { fail Mismatch.differs(kind.to) }
+  }
+}
+
 // Returns a tray that's in only one of the lists.
 fn differing_tray(a: [Tray], b: [Tray]) -> Tray? {
   a.first_where(tray => not b.has(tray)) else b.first_where(tray => not a.has(tray))
@@ -85,10 +147,7 @@ pub fn compare(worklist: Worklist, new_file: [u8]) -> Comparison {
   older_file = Legacy.write(worklist.empty_trays, worklist.transfers)
   older = read_version("old", older_file, worklist.trough_trays)
   newer = read_version("new", new_file, worklist.trough_trays)
-  if newer.tally.portions != older.tally.portions {
-    fail Mismatch.differs(differing_well(older.tally.portions, newer.tally.portions))
-  }
-
+  check_portions(older.tally.portions, newer.tally.portions)
   if differing_tray(newer.tally.empty_trays, worklist.empty_trays) is some(tray) {
     fail Mismatch.wrong_start(tray)
   }

@@ -46,6 +46,44 @@ test "a transfer that's made out of turn is found, though the totals are the sam
     == "the two writers don't fill 2:A1 in the same way"
 }
 
+test "a trough's additions between two draws may come in any order, and in parts" {
+  (start, end) = ("troughs 1, 1:T1 -> 3:A1 5", "1:T1 -> 3:A2 5")
+  expect verdict_on_lines(
+    "{start}, 2:A1 -> 1:T1 9, 2:A2 -> 1:T1 7, {end}",
+    "{start}, 2:A2 -> 1:T1 3, 2:A1 -> 1:T1 9, 2:A2 -> 1:T1 4, {end}",
+  ) == "same"
+}
+
+test "a trough's addition can't pass a draw from it, or an addition to its source" {
+  (first, second) = each(
+    ("2:A1 -> 1:T1 5", "1:T1 -> 3:A1 5"),
+    ("1:T1 -> 3:A1 5", "2:A1 -> 1:T1 5"),
+    ("2:A1 -> 1:T1 5", "1:T1 -> 1:T2 5"),
+    ("3:A1 -> 2:A1 5", "2:A1 -> 1:T1 5"),
+  )
+
+  expect verdict_on_lines("troughs 1, {first}, {second}", "troughs 1, {second}, {first}")
+    .starts_with("the two writers don't fill")
+
+  // Here the draw finds the same amount either way, but of another liquid.
+  expect verdict_on_lines(
+    "troughs 1, 2:A1 -> 1:T1 5, 1:T1 -> 3:A1 5, 2:B1 -> 1:T1 5",
+    "troughs 1, 2:B1 -> 1:T1 5, 1:T1 -> 3:A1 5, 2:A1 -> 1:T1 5",
+  ) == "the two writers don't fill 1:T1 in the same way"
+}
+
+test "a wrong, missing or extra addition to a trough is found, and the trough is named" {
+  (written, trough) = each(
+    ("2:A1 -> 1:T1 5, 2:B1 -> 1:T2 6", "1:T2"),
+    ("2:A1 -> 1:T1 5, 2:C1 -> 1:T2 5", "1:T2"),
+    ("2:B1 -> 1:T2 5", "1:T1"),
+    ("2:A1 -> 1:T1 5, 2:B1 -> 1:T2 5, 2:B1 -> 1:T3 5", "1:T3"),
+  )
+
+  expect verdict_on_lines("troughs 1, 2:A1 -> 1:T1 5, 2:B1 -> 1:T2 5", "troughs 1, {written}")
+    == "the two writers don't fill {trough} in the same way"
+}
+
 test "a tip that's kept for another source is found" {
   var file = concat(["PRF1", [2, 1, 3, 1, 0, 5, 0, 4, 2, 0, 3, 3, 0, 5, 0, 4, 4, 0, 5, 0]])
   file.put_le32(crc.crc32(0, file))
