@@ -1,44 +1,57 @@
 // Combines transfers into moves of the eight-tip head, without making any of them out of turn.
-import ./worklist {
-  Column, Microliters, Transfer, Tray, Well, delivered, is_in_turn, must_take_turns,
-}
+import ./worklist { Microliters, Row, Transfer, Well, delivered, is_in_turn, must_take_turns }
 
 // What a transfer asks of the head, apart from which tip to use. The head is rigid and has one
 // plunger, so only transfers with the same route can be made together.
 pub data Route {
-  from: (Tray, Column),
-  to: (Tray, Column),
+  from: Well,  // the trough, or the first well of the column
+  to: Well,
   rows_down: Int,
   microliters: Microliters,
 }
 
 fn route_of(transfer: Transfer) -> Route {
+  (from, to) = (transfer.from, transfer.to)
   Route {
-    from: (transfer.from.tray, transfer.from.column),
-    to: (transfer.to.tray, transfer.to.column),
-    rows_down: Int(transfer.to.row) - Int(transfer.from.row),
+    from: Well { ..from, row: 0 },
+    to: Well { ..to, row: 0 },
+    rows_down: if from.is_trough { 0 } else { Int(to.row) - Int(from.row) },
     microliters: transfer.microliters,
   }
 }
 
-// One draw and one dispense. Each transfer is made by the tip that's over its source's row.
-pub type Move { pub readonly transfers: List<Transfer> }
+// One draw and one dispense.
+pub type Move {
+  pub readonly transfers: List<Transfer>,
+  pub readonly top_target: Row,  // the row of the target that's nearest to row A
+}
+  claim every transfer in @transfers { @top_target <= transfer.to.row }
+  claim any transfer in @transfers { @top_target == transfer.to.row }
   claim @transfers.size > 0
   claim every later in 0..@transfers.size {
     every earlier in 0..later { fit_the_head(@transfers[earlier], @transfers[later]) }
   }
 
+// A well is drawn from by the tip over its row. A trough is drawn from by the head's first tip, and
+// by others that are spaced as the targets are.
+pub fn Move.tip_for(self, transfer: Transfer) -> Int {
+  if transfer.from.is_trough { Int(transfer.to.row) - @top_target } else { transfer.from.row }
+}
+
+// Each has a tip of its own, which two transfers between the same troughs never do.
 spec fn fit_the_head(a: Transfer, b: Transfer) -> Bool {
-  line_up(a, b) and a.from.row != b.from.row
+  line_up(a, b) and if a.from.is_trough { a.to != b.to } else { a.from != b.from }
 }
 
 spec fn line_up(a: Transfer, b: Transfer) -> Bool {
   a.microliters == b.microliters
     and a.from.tray == b.from.tray
     and a.from.column == b.from.column
+    and a.from.is_trough == b.from.is_trough
     and a.to.tray == b.to.tray
     and a.to.column == b.to.column
-    and a.to.row - b.to.row == a.from.row - b.from.row
+    and a.to.is_trough == b.to.is_trough
+    and (a.from.is_trough or a.to.row - b.to.row == a.from.row - b.from.row)
 }
 
 // The microliters that one well receives from another, for the lines up to `last_line`.
@@ -159,9 +172,11 @@ fn Schedule.add(edit self, transfer: Transfer) {
   }
 
   if at < @moves.size {
-    @moves[at].transfers.push(transfer)
+    edit move = @moves[at]
+    move.transfers.push(transfer)
+    move.top_target = min(move.top_target, transfer.to.row)
   } else {
-    @moves.push(Move { transfers: [transfer] })
+    @moves.push(Move { transfers: [transfer], top_target: transfer.to.row })
     @positions.get_or_insert(route_of(transfer), []).push(at)
   }
 

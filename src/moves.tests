@@ -58,3 +58,16 @@ test "dilutions along rows are combined a step at a time" {
   expect grouped("1:A1 -> 1:A2 5, 1:A2 -> 1:A3 5, 1:B1 -> 1:B2 5, 1:B2 -> 1:B3 5")
     == [[1, 3], [2, 4]]
 }
+
+test "draws from one trough share a move if their targets are different wells of one column" {
+  start = "troughs 1, 1:T1 -> 2:E1 5"
+  expect grouped("{start}, 1:T1 -> 2:H1 5, 1:T1 -> 2:A1 5") == [[2, 3, 4]]
+
+  other =
+    each("1:T1 -> 2:E1 5", "1:T2 -> 2:F1 5", "1:T1 -> 2:F2 5", "1:T1 -> 3:F1 5", "1:T1 -> 2:F1 6")
+  expect grouped("{start}, {other}") == [[2], [3]]
+}
+
+test "transfers between two troughs are never combined" {
+  expect grouped("troughs 1, 1:T1 -> 1:T2 5, 1:T1 -> 1:T2 5") == [[2], [3]]
+}

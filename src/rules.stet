@@ -7,7 +7,7 @@ import ./robot {
   is_fit_to_reuse, is_mounted, keeps_samples_apart, place_of, received, under,
 }
 import ./run_file { encode, has_followed, makes }
-import ./tips { adds_to }
+import ./tips { adds_to, draws_with }
 import ./worklist { Transfer, Tray, Well, Worklist, delivered, is_on_its_tray, suits_its_trays }
 
 pub proof fn run_file_keeps_the_rules(worklist: Worklist) {
@@ -83,7 +83,8 @@ proof fn samples_stay_apart(robot: Robot, plan: Plan, trough_trays: [Tray]) {
   }
 }
 
-// The tip makes the transfer from its own row, which is the one that the plan's tip rule follows.
+// The tip makes the transfer that the move gives it, which is the one that the plan's tip rule
+// follows.
 proof fn tip_stays_clean(
   robot: Robot,
   plan: Plan,
@@ -99,9 +100,9 @@ proof fn tip_stays_clean(
   require is_mounted(robot.trips[earlier].tips, tip)
   claim is_fit_to_reuse(robot.trips, plan.empty_trays, trough_trays, tip, earlier, later)
 
-  first =
-    plan.moves[earlier].transfers.first_where(transfer => transfer.from.row == tip) else return
-  source_is_kept(plan, first.from, earlier, later)
+  move = plan.moves[earlier]
+  first = move.transfers.first_where(transfer => move.tip_for(transfer) == tip) else return
+  source_is_kept(plan, tip, first.from, earlier, later)
 
   (trips, moves) = (robot.trips[..earlier + 1], plan.moves[..earlier + 1])
   filled_only_from(trips, moves, first.from, first.to, trough_trays)
@@ -109,13 +110,13 @@ proof fn tip_stays_clean(
 }
 
 // A tip is never left idle between changes, so the later move has a transfer for it too.
-proof fn source_is_kept(plan: Plan, source: Well, earlier: Int, later: Int) {
+proof fn source_is_kept(plan: Plan, tip: Int, source: Well, earlier: Int, later: Int) {
   require 0 <= earlier <= later < plan.moves.size
   require every at in earlier + 1..=later { not plan.tip_changes[at] }
-  require any transfer in plan.moves[earlier].transfers { transfer.from == source }
-  claim any transfer in plan.moves[later].transfers { transfer.from == source }
+  require draws_with(plan.moves[earlier], tip, source)
+  claim draws_with(plan.moves[later], tip, source)
 
-  if earlier < later { source_is_kept(plan, source, earlier, later - 1) }
+  if earlier < later { source_is_kept(plan, tip, source, earlier, later - 1) }
 }
 
 proof fn filled_only_from(

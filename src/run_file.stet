@@ -3,10 +3,10 @@ import crc
 import ./moves { Move }
 import ./plan { Plan }
 import ./robot {
-  Robot, Trip, after_file, after_start, is_mounted, is_on_a_tray, lowest_tip, one_more_step,
+  Place, Robot, Trip, after_file, after_start, is_mounted, is_on_a_tray, lowest_tip, one_more_step,
   place_of, under,
 }
-import ./worklist { Transfer, Tray, Well }
+import ./worklist { Tray, Well }
 
 pub const magic = "PRF1"  // Every run file begins with this.
 
@@ -19,19 +19,27 @@ table Step   | opcode: u8 {
   drop_tips  | 5
 }
 
-// A tip's number is the row that it draws from, and no tip is mounted without a transfer to make.
-spec fn are_tips_for(tips: u8, transfers: [Transfer]) -> Bool {
+// No tip is mounted without a transfer to make.
+spec fn are_tips_for(tips: u8, move: Move) -> Bool {
   every tip in 0..8 {
-    is_mounted(tips, tip) == any transfer in transfers { transfer.from.row == tip }
+    is_mounted(tips, tip) == any transfer in move.transfers { move.tip_for(transfer) == tip }
   }
 }
 
-// The trip makes each of the move's transfers, with the tip of its source's row, and nothing else.
+// At a trough the lowest mounted tip is in row A, and so all of them are in it.
+spec fn enters(tips: u8, head: Place, tip: Int, well: Well) -> Bool {
+  place_of(well) == if well.is_trough { head } else { under(tips, head, tip) }
+}
+
+// The trip makes each of the move's transfers and nothing else. It draws from a well with the tip
+// of that row, and from a trough with tips that include the first.
 pub spec fn makes(trip: Trip, move: Move) -> Bool {
-  are_tips_for(trip.tips, move.transfers) and every transfer in move.transfers {
-    under(trip.tips, trip.from, transfer.from.row) == place_of(transfer.from)
-      and under(trip.tips, trip.to, transfer.from.row) == place_of(transfer.to)
+  are_tips_for(trip.tips, move) and every transfer in move.transfers {
+    tip = move.tip_for(transfer)
+    enters(trip.tips, trip.from, tip, transfer.from)
+      and enters(trip.tips, trip.to, tip, transfer.to)
       and trip.microliters == transfer.microliters
+      and if transfer.from.is_trough { is_mounted(trip.tips, 0) } else { tip == transfer.from.row }
   }
 }
 
@@ -46,10 +54,10 @@ pub spec fn has_followed(robot: Robot, plan: Plan, move_count: Int) -> Bool {
 }
 
 fn tip_mask(move: Move) -> u8 {
-  claim are_tips_for(result, move.transfers)
+  claim are_tips_for(result, move)
 
   var mask: u8 = 0
-  for transfer in move.transfers { mask |= 1 << transfer.from.row }
+  for transfer in move.transfers { mask |= 1 << move.tip_for(transfer) }
   mask
 }
 
@@ -76,12 +84,12 @@ fn put_start(edit file: List<u8>, empty_trays: [Tray]) {
 fn put_take(edit file: List<u8>, move: Move) {
   claim if after_start(old file) is some(before) and before.tips == 0 and not before.has_ended {
     after_start(file) is some(now)
-      and are_tips_for(now.tips, move.transfers)
+      and are_tips_for(now.tips, move)
       and now == Robot { ..before, tips: now.tips, has_new_tips: true }
   }
 
   tips = tip_mask(move)
-  prove is_mounted(tips, move.transfers[0].from.row)
+  prove is_mounted(tips, move.tip_for(move.transfers[0]))
   proof one_more_step(file, [2, tips])
   file.extend([Step.take_tips.opcode, tips])
 }
@@ -100,7 +108,7 @@ fn put_drop(edit file: List<u8>) {
 
 fn put_trip(edit file: List<u8>, move: Move) {
   claim if after_start(old file) is some(before)
-      and are_tips_for(before.tips, move.transfers)
+      and are_tips_for(before.tips, move)
       and before.held == 0
       and not before.has_ended {
     after_start(file) is some(now)
@@ -112,20 +120,23 @@ fn put_trip(edit file: List<u8>, move: Move) {
       and now.tips != 0
   }
 
-  first = move.transfers.min_by(transfer => transfer.from.row) else panic("a move isn't empty")
+  first = move.transfers.min_by(transfer => move.tip_for(transfer)) else panic("a move isn't empty")
   prove every transfer in move.transfers {
-    first.from.row <= transfer.from.row
+    move.tip_for(first) <= move.tip_for(transfer)
+      and transfer.from.is_trough == first.from.is_trough
+      and transfer.to.is_trough == first.to.is_trough
       and transfer.from.tray == first.from.tray
       and transfer.from.column == first.from.column
       and transfer.to.tray == first.to.tray
       and transfer.to.column == first.to.column
-      and transfer.to.row - first.to.row == transfer.from.row - first.from.row
+      and (transfer.to.is_trough
+        or transfer.to.row - first.to.row == move.tip_for(transfer) - move.tip_for(first))
       and transfer.microliters == first.microliters
   }
 
-  prove if after_start(file) is some(before) and are_tips_for(before.tips, move.transfers) {
+  prove if after_start(file) is some(before) and are_tips_for(before.tips, move) {
     before.tips != 0
-      and lowest_tip(before.tips) == first.from.row
+      and lowest_tip(before.tips) == move.tip_for(first)
       and is_on_a_tray(before.tips, place_of(first.from))
       and is_on_a_tray(before.tips, place_of(first.to))
   }
@@ -164,7 +175,7 @@ pub fn encode(plan: Plan) -> List<u8> {
       and if at == 0 {
         robot.tips == 0
       } else {
-        robot.tips != 0 and are_tips_for(robot.tips, plan.moves[at - 1].transfers)
+        robot.tips != 0 and are_tips_for(robot.tips, plan.moves[at - 1])
       }
 
     if plan.tip_changes[at] {

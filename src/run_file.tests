@@ -26,3 +26,8 @@ test "each step is packed as legacy/runfile.h says" {
 
   expect Legacy.read(file, []).tips == 3
 }
+
+test "a move from a trough mounts the first tip, and puts it in row A" {
+  file = encode(Plan(Worklist.parse("troughs 1\n1:T12 -> 2:H3 7\n1:T12 -> 2:F3 7")))
+  expect file[4..file.size - 4] == [2, 0b101, 3, 1, 0x0b, 7, 0, 4, 2, 0x52, 5, 0]
+}

@@ -27,7 +27,7 @@ pub spec fn has_no_carryover(moves: [Move], changes: [Bool], empty_trays: [Tray]
     every earlier in 0..later {
       if every at in earlier + 1..=later { not changes[at] } {
         every first in moves[earlier].transfers, second in moves[later].transfers {
-          is_same_tip = first.from.row == second.from.row
+          is_same_tip = moves[earlier].tip_for(first) == moves[later].tip_for(second)
           if is_same_tip {
             first.from == second.from and is_unmixed(first, moves[..earlier + 1], empty_trays)
           }
@@ -37,20 +37,24 @@ pub spec fn has_no_carryover(moves: [Move], changes: [Bool], empty_trays: [Tray]
   }
 }
 
-fn draws_from(move: Move, well: Well) -> Bool {
-  move.transfers.any(transfer => transfer.from == well)
+pub spec fn draws_with(move: Move, tip: Int, well: Well) -> Bool {
+  any transfer in move.transfers { transfer.from == well and move.tip_for(transfer) == tip }
+}
+
+// Each tip of the first move draws from the same well in the second.
+fn has_its_sources_in(first: Move, second: Move) -> Bool {
+  first.transfers.all(a => {
+    second.transfers.any(b => a.from == b.from and first.tip_for(a) == second.tip_for(b))
+  })
 }
 
 // All mounted tips go down together, so a move can't leave one of them idle.
 fn have_same_sources(a: Move, b: Move) -> Bool {
   // may_keep_tips calls this too, so only this claim would notice a slip here.
-  claim result == every well: Well {
-    (any transfer in a.transfers { transfer.from == well })
-      == any transfer in b.transfers { transfer.from == well }
-  }
+  claim result
+    == every tip in 0..8, well: Well { draws_with(a, tip, well) == draws_with(b, tip, well) }
 
-  a.transfers.all(transfer => draws_from(b, transfer.from))
-    and b.transfers.all(transfer => draws_from(a, transfer.from))
+  has_its_sources_in(a, b) and has_its_sources_in(b, a)
 }
 
 // The tips go back to the same sources, having touched nothing else in the move before.
@@ -166,7 +170,9 @@ pub fn changes(moves: [Move], empty_trays: [Tray]) -> List<Bool> {
 
   prove every later in 0..moves.size, earlier in 0..later {
     if every at in earlier + 1..=later { not needs_change[at] } {
-      every transfer in moves[later].transfers { draws_from(moves[earlier], transfer.from) }
+      every transfer in moves[later].transfers {
+        draws_with(moves[earlier], moves[later].tip_for(transfer), transfer.from)
+      }
     }
   } by {
     sources_last(moves, needs_change, earlier, later)
@@ -180,7 +186,9 @@ proof fn sources_last(moves: [Move], changes: [Bool], earlier: Int, later: Int) 
   require 0 <= earlier <= later < moves.size == changes.size
   require every at in 1..moves.size { changes[at] or have_same_sources(moves[at - 1], moves[at]) }
   claim if every at in earlier + 1..=later { not changes[at] } {
-    every transfer in moves[later].transfers { draws_from(moves[earlier], transfer.from) }
+    every transfer in moves[later].transfers {
+      draws_with(moves[earlier], moves[later].tip_for(transfer), transfer.from)
+    }
   }
 
   if earlier < later { sources_last(moves, changes, earlier, later - 1) }

@@ -49,3 +49,11 @@ test "the tips change if a move needs more or fewer of them" {
   expect changes_for("empty 2, 1:A1 -> 2:A1 5, 1:A1 -> 2:A2 5, 1:B1 -> 2:B2 5, 1:A1 -> 2:A3 5")
     == [true, true, true]
 }
+
+test "tips go back to a trough only if the next move needs the same ones" {
+  start = "troughs 1, empty 2, 1:T1 -> 2:C1 5, 1:T1 -> 2:E1 5"
+  expect changes_for("{start}, 1:T1 -> 2:H2 5, 1:T1 -> 2:F2 5") == [true, false]
+  expect changes_for("{start}, 1:T1 -> 2:C2 5, 1:T1 -> 2:D2 5") == [true, true]
+  expect changes_for("{start}, 1:T1 -> 2:C2 5") == [true, true]
+  expect changes_for("{start}, 1:T2 -> 2:C2 5, 1:T2 -> 2:E2 5") == [true, true]
+}
