@@ -15,7 +15,7 @@ fn route_of(transfer: Transfer) -> Route {
   Route {
     from: Well { ..from, row: 0 },
     to: Well { ..to, row: 0 },
-    rows_down: if from.is_trough { 0 } else { Int(to.row) - Int(from.row) },
+    rows_down: if from.is_trough or to.is_trough { 0 } else { Int(to.row) - Int(from.row) },
     microliters: transfer.microliters,
   }
 }
@@ -51,7 +51,7 @@ spec fn line_up(a: Transfer, b: Transfer) -> Bool {
     and a.to.tray == b.to.tray
     and a.to.column == b.to.column
     and a.to.is_trough == b.to.is_trough
-    and (a.from.is_trough or a.to.row - b.to.row == a.from.row - b.from.row)
+    and (a.from.is_trough or a.to.is_trough or a.to.row - b.to.row == a.from.row - b.from.row)
 }
 
 // The microliters that one well receives from another, for the lines up to `last_line`.
@@ -68,23 +68,36 @@ pub spec fn draws_wait(moves: [Move]) -> Bool {
   }
 }
 
-// No well is added to until each draw and addition that was listed earlier is over.
+// No well is added to until each draw and addition that was listed earlier is over, except that a
+// trough's additions wait only for draws.
 pub spec fn additions_wait(moves: [Move]) -> Bool {
   every a in 0..moves.size, b in 0..moves.size {
     every other in moves[a].transfers, addition in moves[b].transfers {
-      is_same_well = other.from == addition.to or other.to == addition.to
+      is_same_well =
+        other.from == addition.to or (other.to == addition.to and not addition.to.is_trough)
       if is_same_well and other.line < addition.line { a < b }
     }
   }
 }
 
-// The move has a transfer that's listed no later than this one, and that adds to its source, or
-// adds to or draws from its target.
+// The move has a transfer that's listed no later than this one, and that adds to its source,
+// draws from its target, or adds to a target that isn't a trough.
 spec fn holds_up(move: Move, transfer: Transfer) -> Bool {
   any other in move.transfers {
     other.line <= transfer.line
-      and (other.to == transfer.from or other.to == transfer.to or other.from == transfer.to)
+      and (other.to == transfer.from
+        or (other.to == transfer.to and not transfer.to.is_trough)
+        or other.from == transfer.to)
   }
+}
+
+// Transfers into a trough line up only if their sources are different.
+spec fn repeats(transfer: Transfer, move: Move) -> Bool {
+  transfer.to.is_trough and any other in move.transfers { other.from == transfer.from }
+}
+
+spec fn lines_up_with(transfer: Transfer, move: Move) -> Bool {
+  line_up(move.transfers[0], transfer) and not repeats(transfer, move)
 }
 
 // A transfer is only left out of an earlier move that it lines up with if it has to wait for that
@@ -92,7 +105,7 @@ spec fn holds_up(move: Move, transfer: Transfer) -> Bool {
 pub spec fn are_combined(moves: [Move]) -> Bool {
   every later in 0..moves.size, earlier in 0..later {
     every transfer in moves[later].transfers {
-      if line_up(moves[earlier].transfers[0], transfer) {
+      if lines_up_with(transfer, moves[earlier]) {
         any at in earlier..later { holds_up(moves[at], transfer) }
       }
     }
@@ -104,6 +117,7 @@ type Schedule {
   positions: Map<Route, List<Size>> = Map(),  // of each route's moves, in rising order
   added_until: Map<Well, Size> = Map(),  // how many moves it takes to finish a well's additions
   drawn_until: Map<Well, Size> = Map(),  // and its draws
+  repeated_until: Map<(Route, Well), Size> = Map(),  // and a source's part in a route to a trough
 }
   claim every route, positions in @positions {
     every at in positions {
@@ -129,17 +143,39 @@ type Schedule {
       at < until(@added_until, transfer.to) and at < until(@drawn_until, transfer.from)
     }
   }
+  // A source has a place in no later move of that route, and in each earlier one that it could
+  // join.
+  claim every _, count in @repeated_until { count <= @moves.size }
+  claim every at, move in @moves, transfer in move.transfers {
+    if transfer.to.is_trough {
+      at < (@repeated_until.get((route_of(transfer), transfer.from)) else 0)
+    }
+  }
+  claim every (route, source), count in @repeated_until, at, move in @moves {
+    is_ready = until(@added_until, source) <= at and until(@drawn_until, route.to) <= at
+    if is_ready and at < count and route_of(move.transfers[0]) == route {
+      any transfer in move.transfers { transfer.from == source }
+    }
+  }
   claim draws_wait(@moves), additions_wait(@moves), are_combined(@moves)
 
 fn until(counts: Map<Well, Size>, well: Well) -> Size { counts.get(well) else 0 }
 
-// Returns the position of the first move that the transfer can join, if there is one. That move's
-// tip for it is free: a transfer using that tip would add to the same well, and so come earlier.
+// Returns the position of the first move that the transfer can join, if there is one.
 fn Schedule.move_to_join(self, transfer: Transfer) -> Size? {
-  source_ready = until(@added_until, transfer.from)
-  target_ready = max(until(@added_until, transfer.to), until(@drawn_until, transfer.to))
-  positions = try @positions.get(route_of(transfer))
-  positions.get(positions.partition_point(at => at < max(source_ready, target_ready)))
+  route = route_of(transfer)
+  positions = try @positions.get(route)
+  ready = max(until(@added_until, transfer.from), until(@drawn_until, transfer.to))
+
+  // Waiting for a well's additions also leaves the tip free, since a transfer using that tip would
+  // be one of them. A trough's additions don't wait, so they skip the moves where the tip is busy.
+  free = if transfer.to.is_trough {
+    @repeated_until.get((route, transfer.from)) else 0
+  } else {
+    until(@added_until, transfer.to)
+  }
+
+  positions.get(positions.partition_point(at => at < max(ready, free)))
 }
 
 fn Schedule.add(edit self, transfer: Transfer) {
@@ -163,12 +199,15 @@ fn Schedule.add(edit self, transfer: Transfer) {
   at = @move_to_join(transfer) else @moves.size
   spec ready = max(
     until(@added_until, transfer.from),
-    max(until(@added_until, transfer.to), until(@drawn_until, transfer.to)),
+    max(
+      if transfer.to.is_trough { 0 } else { until(@added_until, transfer.to) },
+      until(@drawn_until, transfer.to),
+    ),
   )
   prove ready <= at
   prove if ready > 0 { holds_up(@moves[ready - 1], transfer) }
   prove every earlier in 0..at {
-    if line_up(@moves[earlier].transfers[0], transfer) { earlier < ready }
+    if lines_up_with(transfer, @moves[earlier]) { earlier < ready }
   }
 
   if at < @moves.size {
@@ -181,9 +220,13 @@ fn Schedule.add(edit self, transfer: Transfer) {
   }
 
   proof stay_combined(old @moves, @moves, transfer, at)
-  @added_until[transfer.to] = at + 1
+  if transfer.to.is_trough {
+    @repeated_until[(route_of(transfer), transfer.from)] = at + 1
+  }
 
-  // Draws from one well may pass each other, so this needn't be its last.
+  // Draws from one well may pass each other, and so may additions to a trough, so this needn't be
+  // the last.
+  @added_until[transfer.to] = max(until(@added_until, transfer.to), at + 1)
   @drawn_until[transfer.from] = max(until(@drawn_until, transfer.from), at + 1)
 }
 
@@ -212,7 +255,7 @@ proof fn stay_combined(before: [Move], after: [Move], added: Transfer, place: In
   require after[place].transfers
     == if place < before.size { before[place].transfers + [added] } else { [added] }
   require every earlier in 0..place {
-    if line_up(before[earlier].transfers[0], added) {
+    if lines_up_with(added, before[earlier]) {
       any at in earlier..place { holds_up(before[at], added) }
     }
   }

@@ -71,3 +71,23 @@ test "draws from one trough share a move if their targets are different wells of
 test "transfers between two troughs are never combined" {
   expect grouped("troughs 1, 1:T1 -> 1:T2 5, 1:T1 -> 1:T2 5") == [[2], [3]]
 }
+
+test "additions to one trough share a move if their sources are different wells of one column" {
+  start = "troughs 1, 2:E1 -> 1:T1 5"
+  expect grouped("{start}, 2:H1 -> 1:T1 5, 2:A1 -> 1:T1 5") == [[2, 3, 4]]
+
+  other =
+    each("2:E1 -> 1:T1 5", "2:F1 -> 1:T2 5", "2:F2 -> 1:T1 5", "3:F1 -> 1:T1 5", "2:F1 -> 1:T1 6")
+  expect grouped("{start}, {other}") == [[2], [3]]
+}
+
+test "an addition to a trough joins the first move that has its tip free" {
+  lines = "ABAABBB".chars.map(row => "2:{row}1 -> 1:T1 5")
+  expect grouped("troughs 1, {lines.join(",")}") == [[2, 3], [4, 6], [5, 7], [8]]
+}
+
+test "an addition to a trough may pass another, and a draw then waits for both" {
+  start = "troughs 1, 2:A1 -> 1:T1 5, 1:T1 -> 3:A1 7, 2:A1 -> 1:T1 5, 2:A2 -> 1:T1 9"
+  expect grouped("{start}, 2:B1 -> 1:T1 5") == [[2], [3], [4, 6], [5]]
+  expect grouped("{start}, 2:B1 -> 1:T1 5, 1:T1 -> 3:B1 7") == [[2], [3], [4, 6], [5], [7]]
+}

@@ -37,6 +37,11 @@ test "a draw waits for the last trip of a large addition" {
   expect outline(lines) == "*1+3:200 *3:200 *2+4:5"
 }
 
+test "the parts of large transfers into a trough share moves, but those between troughs don't" {
+  expect outline("troughs 1, 2:A1 -> 1:T1 451, 2:B1 -> 1:T1 451") == "*2+3:151 *2+3:150 *2+3:150"
+  expect outline("troughs 1, 1:T2 -> 1:T1 400") == "*2:200 *2:200"
+}
+
 test "buffer and then sample takes 108 moves and 97 tips, however it's listed" {
   wells = "ABCDEFGH".char_list().flat_map(row => List.filled_by(12, at => "{row}{at + 1}"))
   buffer = wells.map(well => "1:A1 -> 3:{well} 20")

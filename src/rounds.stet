@@ -31,12 +31,20 @@ fn rounds_of(transfers: [Transfer]) -> List<Int> {
     }
 
     source_ready = last_addition.get(transfer.from) else 0
-    target_ready = max(last_addition.get(transfer.to) else 0, last_draw.get(transfer.to) else 0)
+    target_added = last_addition.get(transfer.to) else 0
+    target_drawn = last_draw.get(transfer.to) else 0
+    target_ready = if transfer.to.is_trough {
+      target_drawn
+    } else {
+      max(target_added, target_drawn)
+    }
+
     round = max(source_ready, target_ready) + 1
     rounds.push(round)
-    last_addition[transfer.to] = round
 
-    // Draws from one well don't wait for each other, so an earlier one may be in a later round.
+    // Draws from one well don't wait for each other, and nor do additions to a trough, so an
+    // earlier one may be in a later round.
+    last_addition[transfer.to] = max(target_added, round)
     last_draw[transfer.from] = max(last_draw.get(transfer.from) else 0, round)
   }
 

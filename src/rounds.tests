@@ -36,3 +36,9 @@ test "transfers from one source in one round stay as listed" {
 test "a later round comes later, whatever its sources are" {
   expect lines_by_round("9:A1 -> 1:A1 5, 1:A1 -> 2:A1 5, 255:H12 -> 1:B1 5") == [1, 3, 2]
 }
+
+test "additions to a trough wait for its draws but not each other, and a draw waits for them all" {
+  additions = "3:A1 -> 2:A1 5, 2:A1 -> 1:T1 5, 2:B1 -> 1:T1 5"
+  expect rounds_of(parsed("troughs 1, {additions}, 1:T1 -> 4:A1 5, 2:C1 -> 1:T1 5"))
+    == [1, 2, 1, 3, 4]
+}

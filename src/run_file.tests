@@ -31,3 +31,8 @@ test "a move from a trough mounts the first tip, and puts it in row A" {
   file = encode(Plan(Worklist.parse("troughs 1\n1:T12 -> 2:H3 7\n1:T12 -> 2:F3 7")))
   expect file[4..file.size - 4] == [2, 0b101, 3, 1, 0x0b, 7, 0, 4, 2, 0x52, 5, 0]
 }
+
+test "a move into a trough mounts the tips of its rows, and puts the lowest in row A" {
+  file = encode(Plan(Worklist.parse("troughs 1\n2:H3 -> 1:T12 7\n2:F3 -> 1:T12 7")))
+  expect file[4..file.size - 4] == [2, 0b1010_0000, 3, 2, 0x52, 7, 0, 4, 1, 0x0b, 5, 0]
+}

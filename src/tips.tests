@@ -57,3 +57,9 @@ test "tips go back to a trough only if the next move needs the same ones" {
   expect changes_for("{start}, 1:T1 -> 2:C2 5") == [true, true]
   expect changes_for("{start}, 1:T2 -> 2:C2 5, 1:T2 -> 2:E2 5") == [true, true]
 }
+
+test "tips that add different liquids to an empty trough aren't kept, though one alone is" {
+  start = "troughs 2, empty 2, 1:A1 -> 2:T1 5, 1:A1 -> 2:T1 5"
+  expect changes_for(start) == [true, false]
+  expect changes_for("{start}, 1:B1 -> 2:T1 5, 1:B1 -> 2:T1 5") == [true, true]
+}

@@ -45,8 +45,9 @@ pub spec fn is_in_order(transfers: [Transfer]) -> Bool {
 }
 
 // One of the two adds to a well that the other uses, so the one that's listed later has to wait.
+// Additions to a trough don't wait for each other.
 pub spec fn must_take_turns(a: Transfer, b: Transfer) -> Bool {
-  a.to == b.from or a.to == b.to or a.from == b.to
+  a.to == b.from or (a.to == b.to and not a.to.is_trough) or a.from == b.to
 }
 
 // Transfers are out of their listed order only where neither has to wait for the other.
