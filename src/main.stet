@@ -6,6 +6,7 @@ import cli
 import io
 import system
 import ./comparison { compare }
+import ./loading
 import ./plan { Plan }
 import ./report
 import ./run_file
@@ -124,7 +125,8 @@ fn run(options: Options) {
   }
 
   listing = if options.wells { report.by_well(comparison) + "\n" } else { "" }
-  io.write_stdout(listing + report.summary(comparison)) catch e {
+  to_pour = report.to_pour(loading.amounts_to_pour(worklist.transfers))
+  io.write_stdout(listing + report.summary(comparison) + to_pour) catch e {
     fail Failure {
       cause: :lost_output,
       message: "the run file was saved, but the report was lost: {e}",

@@ -125,6 +125,91 @@ test "wells that are refilled are drawn from at the right times" with scenarios 
   })
 }
 
+test "a PCR tray from a trough of mix takes 24 moves" with scenarios {
+  wells = List.filled_by(96, at => "{Char("ABCDEFGH"[at % 8])}{at / 8 + 1}")
+  lines = wells.map(well => "1:T1 -> 3:{well} 20, 2:{well} -> 3:{well} 5")
+  with_tool(() => {
+    expect report_on("troughs 1, empty 3, {lines.join(",")}") == """
+      writer  moves  tips  largest draw  bytes
+      old       192   192         20 µl   2123
+      new        24   104         20 µl    242
+      Both writers fill 96 wells in the same way.
+      Pour at least 1920 µl into 1:T1.
+
+      """
+  })
+}
+
+test "wells are washed from one trough into another, a column at a time" with scenarios {
+  wells = "ABCDEFGH".char_list().flat_map(row => [1, 2].map(column => "2:{row}{column}"))
+  lines = wells.map(well => "1:T1 -> {well} 300, {well} -> 1:T12 300")
+  with_tool(() => {
+    expect report_on("troughs 1, {lines.join(",")}") == """
+      writer  moves  tips  largest draw  bytes
+      old        32    32        300 µl    361
+      new         8    64        150 µl     97
+      Both writers fill 17 wells in the same way.
+      Pour at least 4800 µl into 1:T1.
+
+      """
+  })
+}
+
+test "--wells shows a trough by name, with its sources as they were first added" with scenarios {
+  pooled = "1:C1 -> 3:T1 100, 1:A1 -> 3:T1 100, 1:B1 -> 3:t1 100"
+  rest = "3:T1 -> 2:A1 60, 3:T1 -> 2:B1 60, 1:D1 -> 3:T1 100, 3:T1 -> 2:C1 60"
+  with_tool(() => {
+    expect report_on("empty 3, troughs 3, empty 2, {pooled}, {rest}", "--wells") == """
+      well  source  old µl  new µl
+      2:A1  3:T1        60      60
+      2:B1  3:T1        60      60
+      2:C1  3:T1        60      60
+      3:T1  1:C1       100     100
+      3:T1  1:A1       100     100
+      3:T1  1:B1       100     100
+      3:T1  1:D1       100     100
+
+      writer  moves  tips  largest draw  bytes
+      old         7     7        100 µl     90
+      new         4     7        100 µl     57
+      Both writers fill 4 wells in the same way.
+
+      """
+  })
+}
+
+test "tips from a trough are kept for any rows that are spaced alike" with scenarios {
+  targets = ["A1 30", "F1 40", "H5 50", "C2 20", "E2 20", "H3 20", "F3 20", "A4 20", "B4 20"]
+  lines = targets.map(target => "1:T1 -> 2:{target}")
+  with_tool(() => {
+    expect report_on("troughs 1, empty 2, {lines.join(",")}") == """
+      writer  moves  tips  largest draw  bytes
+      old         9     9         50 µl    110
+      new         6     5         50 µl     68
+      Both writers fill 9 wells in the same way.
+      Pour at least 240 µl into 1:T1.
+
+      """
+  })
+}
+
+test "what to pour allows for refills, and goes by tray and then by number" with scenarios {
+  first = "4:T2 -> 2:A1 50, 2:A1 -> 4:T2 30, 1:T10 -> 2:B1 120, 1:T2 -> 1:T10 500"
+  second = "1:T10 -> 2:C1 700, 2:D1 -> 4:T5 40, 4:T5 -> 2:E1 40"
+  with_tool(() => {
+    expect report_on("troughs 4, troughs 1, troughs 4, {first}, {second}") == """
+      writer  moves  tips  largest draw  bytes
+      old         7     7        700 µl     86
+      new        12    12        175 µl    141
+      Both writers fill 7 wells in the same way.
+      Pour at least 500 µl into 1:T2.
+      Pour at least 320 µl into 1:T10.
+      Pour at least 50 µl into 4:T2.
+
+      """
+  })
+}
+
 test "a run that's refused leaves both files as they were" with scenarios {
   with_tool(() => {
     write_file("bad", "1:A1 -> 2:A1 5\n1:A1 -> 1:A1 5\n")

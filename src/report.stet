@@ -1,4 +1,4 @@
-// Shows what the old reader found in the two files.
+// Shows what the old reader found in the two files, and what to load.
 import unicode
 import ./comparison { Comparison, Version }
 import ./legacy { Tally }
@@ -19,6 +19,11 @@ pub fn summary(comparison: Comparison) -> Text {
   wells = Set.of(comparison.newer.tally.portions.map(portion => portion.to))
   unicode.format_table(rows, [:left, :right, :right, :right, :right])
     + "Both writers fill {wells.size.with_noun("well", "wells")} in the same way.\n"
+}
+
+pub fn to_pour(amounts: Map<Well, Int>) -> Text {
+  troughs = amounts.keys().sorted_by(trough => (trough.tray, trough.column))
+  troughs.map(trough => "Pour at least {amounts[trough]} µl into {trough}.\n").join("")
 }
 
 // The microliters for each well and source, in the reader's order.

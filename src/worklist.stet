@@ -67,7 +67,7 @@ pub spec fn delivered(transfers: [Transfer], from: Well, to: Well, last_line: In
   })
 }
 
-spec fn net_gain(transfers: [Transfer], well: Well) -> Int {
+pub spec fn net_gain(transfers: [Transfer], well: Well) -> Int {
   transfers.sum(transfer => {
     if transfer.to == well {
       transfer.microliters
