@@ -2,6 +2,7 @@
 // mixes what's in each well, and keeps the samples and mixtures that each well and tip has touched.
 import random
 import ./comparison { compare }
+import ./loading
 import ./plan { Plan }
 import ./run_file
 import ./worklist { Worklist }
@@ -16,8 +17,15 @@ data Liquid {
 
 data Bench {
   empty_trays: List<Int> = [],
+  trough_trays: List<Int> = [],
   wells: Map<Place, Liquid> = Map(),
+  lowest: Map<Place, Int> = Map(),  // the least that a draw has left in each well
   received: Map<(Place, Place), Int> = Map(),
+}
+
+// A trough is one body of liquid under all the rows.
+fn Bench.well_at(self, place: Place) -> Place {
+  if @trough_trays.has(place.tray) { Place { ..place, row: 0 } } else { place }
 }
 
 fn Bench.liquid(self, place: Place) -> Liquid {
@@ -35,6 +43,7 @@ fn Bench.draw(edit self, place: Place, volume: Int) -> Liquid {
   }
 
   well.volume -= volume
+  @lowest[place] = min(well.volume, @lowest.get(place) else well.volume)
   @wells[place] = well
   drawn
 }
@@ -62,13 +71,15 @@ data Tip {
   wetted_by: List<Liquid> = [],  // all that it has held or dipped into
 }
 
-fn place_under(tip: Tip, step: [u8]) -> Place {
-  Place { tray: step[1], row: Int(step[2] / 16) + tip.offset, column: step[2] % 16 }
+fn Bench.well_under(self, tip: Tip, step: [u8]) -> Place {
+  row = Int(step[2] / 16) + tip.offset
+  expect row < 8
+  @well_at(Place { tray: step[1], row, column: step[2] % 16 })
 }
 
 // Runs a file as the robot would, and expects each tip to be fit for the source that it enters.
-fn bench_after(file: [u8]) -> Bench {
-  var bench = Bench {}, tips = List<Tip>(), at = 4
+fn bench_after(file: [u8], trough_trays: [Int]) -> Bench {
+  var bench = Bench { trough_trays }, tips = List<Tip>(), at = 4
   while file[at] != 0 {
     step = file[at..]
     match step[0] {
@@ -78,7 +89,7 @@ fn bench_after(file: [u8]) -> Bench {
         tips = numbers.map(number => Tip { offset: number - numbers[0] })
       }
       3 => for edit tip in tips {
-        source = place_under(tip, step)
+        source = bench.well_under(tip, step)
         volume = Int(step[3]) + 256 * Int(step[4])
         expect volume <= 200
         expect tip.source is none or tip.source == source
@@ -88,11 +99,18 @@ fn bench_after(file: [u8]) -> Bench {
         tip.liquid = bench.draw(source, volume)
         tip.wetted_by.push(tip.liquid)
       }
-      4 => for edit tip in tips {
-        target = place_under(tip, step)
-        bench.pour(tip.source else panic("a tip draws first"), target, tip.liquid)
-        tip.liquid.touched.add_all(bench.liquid(target).touched)
-        tip.wetted_by.push(bench.liquid(target))
+      4 => {
+        for tip in tips {
+          source = tip.source else panic("a tip draws first")
+          bench.pour(source, bench.well_under(tip, step), tip.liquid)
+        }
+
+        // The tips are in a trough together, so each touches what all of them add.
+        for edit tip in tips {
+          target = bench.liquid(bench.well_under(tip, step))
+          tip.liquid.touched.add_all(target.touched)
+          tip.wetted_by.push(target)
+        }
       }
       else => tips.clear()
     }
@@ -127,9 +145,17 @@ fn random_requests(edit rng: random.Rng) -> List<Request> {
   requests
 }
 
-fn Place.name(self) -> Text { "{@tray}:{Char(u8(65 + @row))}{@column + 1}" }
+fn Bench.name(self, place: Place) -> Text {
+  letter = if @trough_trays.has(place.tray) { 'T' } else { u8(65 + place.row) }
+  "{place.tray}:{Char(letter)}{place.column + 1}"
+}
 
-fn Request.line(self) -> Text { "{@from.name()} -> {@to.name()} {@volume}\n" }
+fn Bench.worklist_of(self, requests: [Request]) -> Worklist {
+  lines = @empty_trays.map(tray => "empty {tray}")
+    + @trough_trays.map(tray => "troughs {tray}")
+    + requests.map(request => "{@name(request.from)} -> {@name(request.to)} {request.volume}")
+  Worklist.parse(lines.join("\n"))
+}
 
 fn Bench.make(edit self, request: Request) {
   drawn = @draw(request.from, request.volume)
@@ -161,19 +187,41 @@ fn crowded_requests(edit rng: random.Rng) -> List<Request> {
 
 test "a run file leaves what making each transfer by hand would" (seed: u64) {
   var rng = random.new(seed)
-  var expected = Bench { empty_trays: [2, 3].filter(_ => rng.below(4) > 0) }
-  var text = expected.empty_trays.map(tray => "empty {tray}\n").join("")
-  requests = if each(true, false) { random_requests(edit rng) } else { crowded_requests(edit rng) }
-  for request in requests {
-    // A worklist that draws more than a well holds is refused, which worklist.tests covers.
-    if request.volume > expected.liquid(request.from).volume { continue }
-    expected.make(request)
-    text.add(request.line())
+  trough_trays: List<Int> = if each(false, true) {
+    [1, 2, 3].filter(_ => rng.below(2) == 0)
+  } else {
+    []
   }
 
-  worklist = Worklist.parse(text)
+  var expected = Bench { empty_trays: [2, 3].filter(_ => rng.below(4) > 0), trough_trays }
+  var made = List<Request>()
+  requests = if each(true, false) { random_requests(edit rng) } else { crowded_requests(edit rng) }
+  for Request { from, to, volume } in requests {
+    request = Request { from: expected.well_at(from), to: expected.well_at(to), volume }
+
+    // A worklist is refused if it draws more than a well holds, or from a trough into itself, which
+    // worklist.tests covers.
+    if volume > expected.liquid(request.from).volume or request.from == request.to { continue }
+    expected.make(request)
+    made.push(request)
+  }
+
+  worklist = expected.worklist_of(made)
   file = run_file.encode(Plan(worklist))
-  expect_same_contents(bench_after(file), expected)
+  actual = bench_after(file, trough_trays)
+  expect_same_contents(actual, expected)
+
+  // What's poured into a trough is just as much as the run ever takes it below its starting level.
+  var needed = Map<Text, Int>()
+  for place, lowest in actual.lowest {
+    start = Bench { empty_trays: actual.empty_trays }.liquid(place).volume
+    if trough_trays.has(place.tray) and lowest < start {
+      needed[actual.name(place)] = start - lowest
+    }
+  }
+
+  amounts = loading.amounts_to_pour(worklist.transfers)
+  expect Map.of_pairs(amounts.map((trough, amount) => ("{trough}", amount))) == needed
 
   // The old reader has to agree with the model, and so accept the file.
   var tallied = Map<(Text, Text), Int>()
@@ -181,20 +229,19 @@ test "a run file leaves what making each transfer by hand would" (seed: u64) {
     tallied.get_or_insert(("{portion.from}", "{portion.to}"), 0) += portion.microliters
   }
 
-  expect tallied
-    == Map.of_pairs(expected.received.map(((from, to), total) => ((from.name(), to.name()), total)))
-}
-
-fn worklist_of(requests: [Request]) -> Worklist {
-  Worklist.parse(requests.map(request => request.line()).join(""))
+  expect tallied == Map.of_pairs(
+    expected.received.map(((from, to), total) => ((expected.name(from), expected.name(to)), total))
+  )
 }
 
 test "a file that passes the comparison leaves the right mixtures, even if its order is another" (
   seed: u64,
 ) {
-  var rng = random.new(seed), requests = List<Request>(), expected = Bench {}
+  trough_trays: List<Int> = if each(false, true) { [2] } else { [] }
+  var rng = random.new(seed), requests = List<Request>(), expected = Bench { trough_trays }
   for _ in 0..2 + rng.below(6) {
     var wells = List.filled_by(4, at => Place { tray: 1, row: at % 2, column: at / 2 })
+    if not trough_trays.is_empty() { wells[3] = Place { tray: 2, row: 0, column: 0 } }
     rng.shuffle(edit wells)
     request = Request { from: wells[0], to: wells[1], volume: [100, 100, 300][rng.below(3)] }
     expected.make(request)
@@ -205,12 +252,12 @@ test "a file that passes the comparison leaves the right mixtures, even if its o
   var reordered = copy requests
   moved = reordered.remove(rng.below(requests.size))
   reordered.insert(rng.below(requests.size), moved)
-  file = run_file.encode(Plan(worklist_of(reordered)))
+  file = run_file.encode(Plan(expected.worklist_of(reordered)))
 
-  _ = compare(worklist_of(requests), file) catch e {
+  _ = compare(expected.worklist_of(requests), file) catch e {
     expect e is :differs(_) and reordered != requests
     return
   }
 
-  expect_same_contents(bench_after(file), expected)
+  expect_same_contents(bench_after(file, trough_trays), expected)
 }
