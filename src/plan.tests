@@ -1,4 +1,5 @@
 import random
+import ./comparison { compare }
 import ./legacy { Legacy }
 import ./run_file
 
@@ -97,14 +98,17 @@ test "a protocol takes no more moves for many rows than for one, however they're
   expect tally.moves == protocol.sum(step => step.microliters.ceil_div(200))
 }
 
-// A slow model of the two orders, from the words of NOTES.md.
+// A slow model of the two orders, and of the moves and tips for each, from the words of NOTES.md.
+fn waits_for(transfer: Transfer, earlier: Transfer) -> Bool {
+  earlier.to == transfer.from
+    or earlier.from == transfer.to
+    or (earlier.to == transfer.to and not transfer.to.is_trough)
+}
+
 fn slowly_by_round(listed: [Transfer]) -> List<Transfer> {
   var numbered = List<(Int, Transfer)>()
   for transfer in listed {
-    waited_for = numbered.filter(((_, earlier)) => {
-      earlier.to == transfer.from or earlier.to == transfer.to or earlier.from == transfer.to
-    })
-
+    waited_for = numbered.filter(((_, earlier)) => waits_for(transfer, earlier))
     round = 1 + (waited_for.map(pair => pair.0).max() else 0)
     numbered.push((round, transfer))
   }
@@ -113,22 +117,75 @@ fn slowly_by_round(listed: [Transfer]) -> List<Transfer> {
   numbered.map(pair => pair.1)
 }
 
+fn are_in_one_column(a: Well, b: Well) -> Bool {
+  a.tray == b.tray and a.column == b.column and a.row != b.row
+}
+
+fn can_share_a_move(a: Transfer, b: Transfer) -> Bool {
+  a.microliters == b.microliters and match (a.from.is_trough, a.to.is_trough) {
+    (true, true) => false
+    (true, false) => a.from == b.from and are_in_one_column(a.to, b.to)
+    (false, true) => a.to == b.to and are_in_one_column(a.from, b.from)
+    (false, false) => are_in_one_column(a.from, b.from)
+      and are_in_one_column(a.to, b.to)
+      and Int(a.to.row) - a.from.row == Int(b.to.row) - b.from.row
+  }
+}
+
+fn slowly_combined(transfers: [Transfer]) -> List<List<Transfer>> {
+  var moves = List<List<Transfer>>()
+  for part in volumes.split(transfers) {
+    ready = 1 + (moves.find_last_where(move => move.any(other => waits_for(part, other))) else -1)
+    match moves[ready..].find_where(move => move.all(other => can_share_a_move(part, other))) {
+      some(at) => moves[ready + at].push(part)
+      none => moves.push([part])
+    }
+  }
+
+  moves
+}
+
+// The number of each mounted tip, and the well that it draws from.
+fn tips_of(move: [Transfer]) -> Set<(Int, Well)> {
+  top = move.map(it => Int(it.to.row)).min() else panic("a move isn't empty")
+  Set.of(
+    move.map(it => (if it.from.is_trough { it.to.row - top } else { Int(it.from.row) }, it.from))
+  )
+}
+
+fn holds_only_its_source(transfer: Transfer, done: [List<Transfer>], empty_trays: [Tray]) -> Bool {
+  first = done.find_where(move => move.any(it => it.to == transfer.to)) else panic("it was filled")
+  empty_trays.has(transfer.to.tray)
+    and done.all(move => move.all(it => it.to != transfer.to or it.from == transfer.from))
+    and done[first..].all(move => move.all(it => it.to != transfer.from))
+}
+
+fn slow_tip_changes(moves: [List<Transfer>], empty_trays: [Tray]) -> List<Bool> {
+  List.filled_by(moves.size, at => {
+    at == 0
+      or tips_of(moves[at - 1]) != tips_of(moves[at])
+      or not moves[at - 1].all(it => holds_only_its_source(it, moves[..at], empty_trays))
+  })
+}
+
 fn lines_for(transfers: [Transfer]) -> Text {
   transfers.map(it => "{it.from} -> {it.to} {it.microliters}").join(",")
 }
 
 // Uses so few wells that either plan can be the better one. Only tray 3 starts empty.
-fn random_transfers(edit rng: random.Rng) -> List<Transfer> {
+fn random_transfers(edit rng: random.Rng, trough_trays: [Tray]) -> List<Transfer> {
   var transfers = List<Transfer>()
   for line in 0..rng.below(30) {
     row = u8(rng.below(3))
-    from = Well { tray: u8(1 + rng.below(2)), row, column: u8(rng.below(2)) }
-    to = Well {
+    var from = Well { tray: u8(1 + rng.below(2)), row, column: u8(rng.below(2)) }
+    var to = Well {
       tray: [u8(1), 2, 3, 3][rng.below(4)],
       row: if rng.below(4) > 0 { row } else { 0 },
       column: u8(rng.below(2)),
     }
 
+    if trough_trays.has(from.tray) { from = Well { ..from, row: 0, is_trough: true } }
+    if trough_trays.has(to.tray) { to = Well { ..to, row: 0, is_trough: true } }
     microliters = [50, 50, 50, 400][rng.below(4)]
     if from != to { transfers.push(Transfer { line, from, to, microliters }) }
   }
@@ -136,15 +193,37 @@ fn random_transfers(edit rng: random.Rng) -> List<Transfer> {
   transfers
 }
 
+fn random_trough_trays(edit rng: random.Rng) -> List<Tray> {
+  trays: List<Tray> = [1, 2, 3]
+  trays.filter(_ => rng.below(2) == 0)
+}
+
+fn declarations(trough_trays: [Tray]) -> Text {
+  "empty 3" + trough_trays.map(tray => ", troughs {tray}").join("")
+}
+
+test "each part joins the first move that it can, and tips are kept by the rule" (seed: u64) {
+  var rng = random.new(seed)
+  trough_trays = random_trough_trays(edit rng)
+  lines = "{declarations(trough_trays)}, {lines_for(random_transfers(edit rng, trough_trays))}"
+  listed = parsed(lines).transfers
+  transfers = if each(true, false) { listed } else { slowly_by_round(listed) }
+  (plan, moves) = (plan_for(transfers, [3]), slowly_combined(transfers))
+  expect plan.moves.map(move => move.transfers) == moves
+  expect plan.tip_changes == slow_tip_changes(moves, [3])
+}
+
 test "the run file is the better of the list's own and the one for sorting it by hand" (seed: u64) {
   var rng = random.new(seed)
-  transfers = random_transfers(edit rng)
-  lines = "empty 3, {lines_for(transfers)}"
+  trough_trays = if each(false, true) { random_trough_trays(edit rng) } else { [] }
+  (start, transfers) = (declarations(trough_trays), random_transfers(edit rng, trough_trays))
+  lines = "{start}, {lines_for(transfers)}"
   as_listed = run_file.encode(listed_plan(lines))
-  sorted = run_file.encode(listed_plan("empty 3, {lines_for(slowly_by_round(transfers))}"))
-  (first, second) = (Legacy.read(as_listed, []), Legacy.read(sorted, []))
+  sorted = run_file.encode(listed_plan("{start}, {lines_for(slowly_by_round(transfers))}"))
+  (first, second) = (Legacy.read(as_listed, trough_trays), Legacy.read(sorted, trough_trays))
   is_better =
     second.moves < first.moves or (second.moves == first.moves and second.tips < first.tips)
   expect run_file.encode(Plan(parsed(lines))) == if is_better { sorted } else { as_listed }
-  expect second.portions == first.portions
+  if trough_trays.is_empty() { expect second.portions == first.portions }
+  for file in [as_listed, sorted] { _ = compare(parsed(lines), file) }
 }

@@ -46,3 +46,27 @@ awk 'BEGIN {
 "$PROGRAM" list run > out
 expect_figures old 528000 528000
 expect_figures new 297000 528000
+
+# Washes 250 trays from one trough into another, a well at a time, 11 times over. Each wash of a
+# tray takes 24 moves.
+awk 'BEGIN {
+  print "troughs 1"
+  for (pass = 0; pass < 11; pass++) for (tray = 2; tray < 252; tray++)
+    for (row = 65; row < 73; row++) for (column = 1; column <= 12; column++)
+      printf "1:T1 -> %d:%c%d 150\n%d:%c%d -> 1:T12 150\n", tray, row, column, tray, row, column
+}' > list
+"$PROGRAM" --wells list run > out
+expect_figures old 528000 528000
+expect_figures new 66000 528000
+grep -Eqx '1:T12 +251:H12 +1650 +1650' out
+test "$(tail -n 1 out)" = 'Pour at least 39600000 µl into 1:T1.'
+
+# Adds to a trough from one well again and again, then from the next, and then from another trough.
+# Nothing waits, so each part has to find a free tip without trying every move.
+awk 'BEGIN {
+  print "troughs 1"
+  for (row = 65; row < 67; row++) for (i = 0; i < 200000; i++) printf "2:%c1 -> 1:T1 5\n", row
+  for (i = 0; i < 100000; i++) print "1:T2 -> 1:T1 5"
+}' > list
+"$PROGRAM" list run > out
+expect_figures new 300000 500000
