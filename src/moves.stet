@@ -159,7 +159,8 @@ type Schedule {
   }
   claim draws_wait(@moves), additions_wait(@moves), are_combined(@moves)
 
-fn until(counts: Map<Well, Size>, well: Well) -> Size { counts.get(well) else 0 }
+// As a call, this took a tenth of the time for a long list.
+inline fn until(counts: Map<Well, Size>, well: Well) -> Size { counts.get(well) else 0 }
 
 // Returns the position of the first move that the transfer can join, if there is one.
 fn Schedule.move_to_join(self, transfer: Transfer) -> Size? {
