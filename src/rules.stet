@@ -11,36 +11,74 @@ import ./tips { adds_to, draws_with }
 import ./worklist { Transfer, Tray, Well, Worklist, delivered, is_on_its_tray, suits_its_trays }
 
 pub proof fn run_file_keeps_the_rules(worklist: Worklist) {
-  claim after_file(encode(Plan(worklist))) is some(robot)
-    and keeps_samples_apart(robot.trips, worklist.empty_trays, worklist.trough_trays)
-    and (every trip in robot.trips { trip.microliters <= 200 })
-    and every from: Well, to: Well {
-      if is_on_its_tray(from, worklist.trough_trays) and is_on_its_tray(to, worklist.trough_trays) {
-        received(robot.trips, place_of(from), place_of(to), worklist.trough_trays)
-          == delivered(worklist.transfers, from, to, Int.max_value())
-      }
-    }
+  claim if Plan(worklist) returns plan and encode(plan) returns file {
+    after_file(file) is some(robot)
+      and keeps_samples_apart(robot.trips, worklist.empty_trays, worklist.trough_trays)
+      and (every trip in robot.trips { trip.microliters <= 200 })
+      and delivers_what_was_asked(robot.trips, worklist)
+  }
 
-  (plan, trough_trays) = (Plan(worklist), worklist.trough_trays)
-  if after_file(encode(plan)) is some(robot) {
-    samples_stay_apart(robot, plan, trough_trays)
+  if Plan(worklist) returns plan and encode(plan) returns file and after_file(file) is some(robot) {
+    moves_suit_their_trays(plan.moves, worklist)
+    samples_stay_apart(robot, plan, worklist.trough_trays)
+    worklist_is_delivered(robot.trips, plan.moves, worklist)
     prove every at, trip in robot.trips {
       trip.microliters == plan.moves[at].transfers[0].microliters
     }
+  }
+}
 
-    prove every from: Well, to: Well {
-      if is_on_its_tray(from, trough_trays) and is_on_its_tray(to, trough_trays) {
-        received(robot.trips, place_of(from), place_of(to), trough_trays)
-          == moved(plan.moves, from, to, Int.max_value())
-      }
-    } by {
-      trips_deliver(robot.trips, plan.moves, from, to, trough_trays)
+spec fn delivers_what_was_asked(trips: [Trip], worklist: Worklist) -> Bool {
+  every from: Well, to: Well {
+    if is_on_its_tray(from, worklist.trough_trays) and is_on_its_tray(to, worklist.trough_trays) {
+      received(trips, place_of(from), place_of(to), worklist.trough_trays)
+        == delivered(worklist.transfers, from, to, Int.max_value())
     }
+  }
+}
+
+// Up to every line, the moves deliver just what the worklist asks for.
+spec fn are_moves_for(moves: [Move], worklist: Worklist) -> Bool {
+  every from: Well, to: Well, line: Int {
+    moved(moves, from, to, line) == delivered(worklist.transfers, from, to, line)
   }
 }
 
 spec fn suit_their_trays(moves: [Move], trough_trays: [Tray]) -> Bool {
   every move in moves, transfer in move.transfers { suits_its_trays(transfer, trough_trays) }
+}
+
+// A transfer in a move delivers something, so the worklist has one between the same wells.
+proof fn moves_suit_their_trays(moves: [Move], worklist: Worklist) {
+  require are_moves_for(moves, worklist)
+  claim suit_their_trays(moves, worklist.trough_trays)
+
+  prove every move in moves, transfer in move.transfers {
+    suits_its_trays(transfer, worklist.trough_trays)
+  } by {
+    prove delivered(move.transfers, transfer.from, transfer.to, transfer.line) > 0
+    prove moved(moves, transfer.from, transfer.to, transfer.line) > 0
+    prove any listed in worklist.transfers {
+      listed.from == transfer.from and listed.to == transfer.to
+    }
+  }
+}
+
+proof fn worklist_is_delivered(trips: [Trip], moves: [Move], worklist: Worklist) {
+  require are_moves_for(moves, worklist) and suit_their_trays(moves, worklist.trough_trays)
+  require trips.size == moves.size
+  require every at in 0..trips.size { makes(trips[at], moves[at]) }
+  claim delivers_what_was_asked(trips, worklist)
+
+  trough_trays = worklist.trough_trays
+  prove every from: Well, to: Well {
+    if is_on_its_tray(from, trough_trays) and is_on_its_tray(to, trough_trays) {
+      received(trips, place_of(from), place_of(to), trough_trays)
+        == moved(moves, from, to, Int.max_value())
+    }
+  } by {
+    trips_deliver(trips, moves, from, to, trough_trays)
+  }
 }
 
 proof fn trips_deliver(trips: [Trip], moves: [Move], from: Well, to: Well, trough_trays: [Tray]) {
@@ -65,6 +103,47 @@ proof fn trip_delivers(trip: Trip, move: Move, from: Well, to: Well, trough_tray
   require makes(trip, move)
   claim delivered(move.transfers, from, to, Int.max_value())
     == range_list(0, 8).sum(tip => carried(trip, tip, place_of(from), place_of(to), trough_trays))
+
+  shares =
+    range_list(0, 8).map(tip => carried(trip, tip, place_of(from), place_of(to), trough_trays))
+  prove every transfer in move.transfers {
+    0 <= move.tip_for(transfer) < 8
+      and shares[move.tip_for(transfer)] == delivered([transfer], from, to, Int.max_value())
+  }
+
+  add_up_by_tip(move, move.transfers.size, shares, from, to)
+}
+
+// The first transfers of a move deliver the shares of the tips that make them.
+proof fn add_up_by_tip(move: Move, count: Int, shares: [Int], from: Well, to: Well) {
+  require 0 <= count <= move.transfers.size and shares.size == 8
+  require every transfer in move.transfers {
+    0 <= move.tip_for(transfer) < 8
+      and shares[move.tip_for(transfer)] == delivered([transfer], from, to, Int.max_value())
+  }
+
+  claim delivered(move.transfers[..count], from, to, Int.max_value())
+    == range_list(0, 8).sum(tip => if is_busy(move, count, tip) { shares[tip] } else { 0 })
+
+  if count > 0 {
+    add_up_by_tip(move, count - 1, shares, from, to)
+    last = move.tip_for(move.transfers[count - 1])
+    prove not is_busy(move, count - 1, last)
+    prove every tip in 0..8 {
+      is_busy(move, count, tip) == (is_busy(move, count - 1, tip) or tip == last)
+    }
+
+    sum_differs_at(
+      range_list(0, 8),
+      last,
+      tip => if is_busy(move, count, tip) { shares[tip] } else { 0 },
+      tip => if is_busy(move, count - 1, tip) { shares[tip] } else { 0 },
+    )
+  }
+}
+
+spec fn is_busy(move: Move, count: Int, tip: Int) -> Bool {
+  any at, transfer in move.transfers { at < count and move.tip_for(transfer) == tip }
 }
 
 proof fn samples_stay_apart(robot: Robot, plan: Plan, trough_trays: [Tray]) {
