@@ -55,7 +55,7 @@ spec fn line_up(a: Transfer, b: Transfer) -> Bool {
 }
 
 // The microliters that one well receives from another, for the lines up to `last_line`.
-pub spec fn moved(moves: [Move], from: Well, to: Well, last_line: Int) -> Int {
+pub spec fn moved(moves: [Move], from: Well?, to: Well?, last_line: Int) -> Int {
   moves.sum(move => delivered(move.transfers, from, to, last_line))
 }
 
@@ -192,7 +192,7 @@ fn Schedule.add(edit self, transfer: Transfer) {
     }
   }
 
-  claim every from: Well, to: Well, line: Int {
+  claim every from: Well?, to: Well?, line: Int {
     moved(@moves, from, to, line)
       == moved(old @moves, from, to, line) + delivered([transfer], from, to, line)
   }
@@ -239,7 +239,7 @@ pub fn combine(transfers: [Transfer]) -> List<Move> {
     every placed in move.transfers { transfers.has(placed) }
   }
 
-  claim every from: Well, to: Well, line: Int {
+  claim every from: Well?, to: Well?, line: Int {
     moved(result, from, to, line) == delivered(transfers, from, to, line)
   }
 

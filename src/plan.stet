@@ -25,7 +25,7 @@ pub type Plan {
 fn plan_for(transfers: [Transfer], empty_trays: [Tray]) -> Plan {
   proved require is_in_turn(transfers)
   claim result.empty_trays == empty_trays
-  claim every from: Well, to: Well, line: Int {
+  claim every from: Well?, to: Well?, line: Int {
     moved(result.moves, from, to, line) == delivered(transfers, from, to, line)
   }
 
@@ -49,7 +49,7 @@ pub fn Plan.new(worklist: Worklist) -> Plan {
 
   // Each well gets just what was asked for from each source. That holds up to every line, so the
   // lines by which the claims above order the transfers are really the worklist's.
-  claim every from: Well, to: Well, line: Int {
+  claim every from: Well?, to: Well?, line: Int {
     moved(result.moves, from, to, line) == delivered(worklist.transfers, from, to, line)
   }
 

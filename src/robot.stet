@@ -131,16 +131,17 @@ pub spec fn target_of(trip: Trip, tip: Int, trough_trays: [u8]) -> Place {
   well_under(trip.tips, trip.to, tip, trough_trays)
 }
 
-// The microliters that a tip takes from the one well to the other.
-pub spec fn carried(trip: Trip, tip: Int, from: Place, to: Place, trough_trays: [u8]) -> Int {
+// The microliters that a tip takes from the one well to the other. Here and below, none stands for
+// any well.
+pub spec fn carried(trip: Trip, tip: Int, from: Well?, to: Well?, trough_trays: [u8]) -> Int {
   is_counted = is_mounted(trip.tips, tip)
-    and source_of(trip, tip, trough_trays) == from
-    and target_of(trip, tip, trough_trays) == to
+    and (if from is some(well) { source_of(trip, tip, trough_trays) == place_of(well) })
+    and (if to is some(well) { target_of(trip, tip, trough_trays) == place_of(well) })
   if is_counted { trip.microliters } else { 0 }
 }
 
 // The microliters that one well receives from another.
-pub spec fn received(trips: [Trip], from: Place, to: Place, trough_trays: [u8]) -> Int {
+pub spec fn received(trips: [Trip], from: Well?, to: Well?, trough_trays: [u8]) -> Int {
   trips.sum(trip => range_list(0, 8).sum(tip => carried(trip, tip, from, to, trough_trays)))
 }
 

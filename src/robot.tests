@@ -58,7 +58,7 @@ spec fn is_tally_of(tally: Tally, robot: Robot, trough_trays: [u8]) -> Bool {
         other.microliters
       } else {
         0
-      }) == received(robot.trips, place_of(from), place_of(to), trough_trays)
+      }) == received(robot.trips, from, to, trough_trays)
     }
 }
 

@@ -55,7 +55,7 @@ fn rounds_of(transfers: [Transfer]) -> List<Int> {
 pub fn by_round(transfers: [Transfer]) -> List<Transfer> {
   proved require is_in_order(transfers)
   claim is_in_turn(result)
-  claim every from: Well, to: Well, line: Int {
+  claim every from: Well?, to: Well?, line: Int {
     delivered(result, from, to, line) == delivered(transfers, from, to, line)
   }
 

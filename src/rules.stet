@@ -31,7 +31,7 @@ pub proof fn run_file_keeps_the_rules(worklist: Worklist) {
 spec fn delivers_what_was_asked(trips: [Trip], worklist: Worklist) -> Bool {
   every from: Well, to: Well {
     if is_on_its_tray(from, worklist.trough_trays) and is_on_its_tray(to, worklist.trough_trays) {
-      received(trips, place_of(from), place_of(to), worklist.trough_trays)
+      received(trips, from, to, worklist.trough_trays)
         == delivered(worklist.transfers, from, to, Int.max_value())
     }
   }
@@ -39,7 +39,7 @@ spec fn delivers_what_was_asked(trips: [Trip], worklist: Worklist) -> Bool {
 
 // Up to every line, the moves deliver just what the worklist asks for.
 spec fn are_moves_for(moves: [Move], worklist: Worklist) -> Bool {
-  every from: Well, to: Well, line: Int {
+  every from: Well?, to: Well?, line: Int {
     moved(moves, from, to, line) == delivered(worklist.transfers, from, to, line)
   }
 }
@@ -73,21 +73,20 @@ proof fn worklist_is_delivered(trips: [Trip], moves: [Move], worklist: Worklist)
   trough_trays = worklist.trough_trays
   prove every from: Well, to: Well {
     if is_on_its_tray(from, trough_trays) and is_on_its_tray(to, trough_trays) {
-      received(trips, place_of(from), place_of(to), trough_trays)
-        == moved(moves, from, to, Int.max_value())
+      received(trips, from, to, trough_trays) == moved(moves, from, to, Int.max_value())
     }
   } by {
     trips_deliver(trips, moves, from, to, trough_trays)
   }
 }
 
-proof fn trips_deliver(trips: [Trip], moves: [Move], from: Well, to: Well, trough_trays: [Tray]) {
+proof fn trips_deliver(trips: [Trip], moves: [Move], from: Well?, to: Well?, trough_trays: [Tray]) {
   require suit_their_trays(moves, trough_trays)
-  require is_on_its_tray(from, trough_trays) and is_on_its_tray(to, trough_trays)
+  require if from is some(well) { is_on_its_tray(well, trough_trays) }
+  require if to is some(well) { is_on_its_tray(well, trough_trays) }
   require trips.size == moves.size
   require every at in 0..trips.size { makes(trips[at], moves[at]) }
-  claim received(trips, place_of(from), place_of(to), trough_trays)
-    == moved(moves, from, to, Int.max_value())
+  claim received(trips, from, to, trough_trays) == moved(moves, from, to, Int.max_value())
 
   if trips.size > 0 {
     last = trips.size - 1
@@ -97,15 +96,15 @@ proof fn trips_deliver(trips: [Trip], moves: [Move], from: Well, to: Well, troug
 }
 
 // Each mounted tip makes just one of the move's transfers.
-proof fn trip_delivers(trip: Trip, move: Move, from: Well, to: Well, trough_trays: [Tray]) {
+proof fn trip_delivers(trip: Trip, move: Move, from: Well?, to: Well?, trough_trays: [Tray]) {
   require every transfer in move.transfers { suits_its_trays(transfer, trough_trays) }
-  require is_on_its_tray(from, trough_trays) and is_on_its_tray(to, trough_trays)
+  require if from is some(well) { is_on_its_tray(well, trough_trays) }
+  require if to is some(well) { is_on_its_tray(well, trough_trays) }
   require makes(trip, move)
   claim delivered(move.transfers, from, to, Int.max_value())
-    == range_list(0, 8).sum(tip => carried(trip, tip, place_of(from), place_of(to), trough_trays))
+    == range_list(0, 8).sum(tip => carried(trip, tip, from, to, trough_trays))
 
-  shares =
-    range_list(0, 8).map(tip => carried(trip, tip, place_of(from), place_of(to), trough_trays))
+  shares = range_list(0, 8).map(tip => carried(trip, tip, from, to, trough_trays))
   prove every transfer in move.transfers {
     0 <= move.tip_for(transfer) < 8
       and shares[move.tip_for(transfer)] == delivered([transfer], from, to, Int.max_value())
@@ -115,7 +114,7 @@ proof fn trip_delivers(trip: Trip, move: Move, from: Well, to: Well, trough_tray
 }
 
 // The first transfers of a move deliver the shares of the tips that make them.
-proof fn add_up_by_tip(move: Move, count: Int, shares: [Int], from: Well, to: Well) {
+proof fn add_up_by_tip(move: Move, count: Int, shares: [Int], from: Well?, to: Well?) {
   require 0 <= count <= move.transfers.size and shares.size == 8
   require every transfer in move.transfers {
     0 <= move.tip_for(transfer) < 8

@@ -1,5 +1,5 @@
 // Splits a transfer that's too large for a tip into several that fit.
-import ./worklist { Transfer, Well, delivered, is_in_turn }
+import ./worklist { Transfer, Well, delivered, goes, is_in_turn }
 
 pub const tip_capacity = 200  // microliters
 
@@ -11,14 +11,14 @@ fn parts_of(transfer: Transfer) -> List<Transfer> {
       and part.microliters <= tip_capacity
   }
 
-  claim every from: Well, to: Well, line: Int {
+  claim every from: Well?, to: Well?, line: Int {
     delivered(result, from, to, line) == delivered([transfer], from, to, line)
   }
 
   var parts = List<Transfer>(), left: Int = transfer.microliters
   for trips_left in reverse 1..transfer.microliters.ceil_div(tip_capacity) + 1 {
-    invariant every from: Well, to: Well, line: Int {
-      is_counted = transfer.from == from and transfer.to == to and transfer.line <= line
+    invariant every from: Well?, to: Well?, line: Int {
+      is_counted = goes(transfer, from, to) and transfer.line <= line
       delivered(parts, from, to, line) == if is_counted { transfer.microliters - left } else { 0 }
     }
 
@@ -34,7 +34,7 @@ fn parts_of(transfer: Transfer) -> List<Transfer> {
 pub fn split(transfers: [Transfer]) -> List<Transfer> {
   claim every part in result { part.microliters <= tip_capacity }
   claim if is_in_turn(transfers) { is_in_turn(result) }
-  claim every from: Well, to: Well, line: Int {
+  claim every from: Well?, to: Well?, line: Int {
     delivered(result, from, to, line) == delivered(transfers, from, to, line)
   }
 

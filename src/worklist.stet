@@ -59,10 +59,15 @@ pub spec fn is_in_turn(transfers: [Transfer]) -> Bool {
   }
 }
 
+// It goes from the one well to the other. Here and below, none stands for any well.
+pub spec fn goes(transfer: Transfer, from: Well?, to: Well?) -> Bool {
+  (from is none or from == transfer.from) and (to is none or to == transfer.to)
+}
+
 // The microliters that one well receives from another, for the lines up to `last_line`.
-pub spec fn delivered(transfers: [Transfer], from: Well, to: Well, last_line: Int) -> Int {
+pub spec fn delivered(transfers: [Transfer], from: Well?, to: Well?, last_line: Int) -> Int {
   transfers.sum(transfer => {
-    is_counted = transfer.from == from and transfer.to == to and transfer.line <= last_line
+    is_counted = goes(transfer, from, to) and transfer.line <= last_line
     if is_counted { transfer.microliters } else { 0 }
   })
 }
