@@ -59,6 +59,13 @@ pub spec fn moved(moves: [Move], from: Well?, to: Well?, last_line: Int) -> Int 
   moves.sum(move => delivered(move.transfers, from, to, last_line))
 }
 
+// Up to every line, the moves deliver just what the transfers ask for.
+pub spec fn are_moves_for(moves: [Move], transfers: [Transfer]) -> Bool {
+  every from: Well?, to: Well?, line: Int {
+    moved(moves, from, to, line) == delivered(transfers, from, to, line)
+  }
+}
+
 // No well is drawn from until each addition that was listed earlier is over.
 pub spec fn draws_wait(moves: [Move]) -> Bool {
   every a in 0..moves.size, b in 0..moves.size {

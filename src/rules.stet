@@ -1,6 +1,7 @@
 // The rules about what wells receive and what tips touch, from a worklist all the way to the bytes.
 // They're said of the robot's own tips, so they don't depend on how a plan numbers them.
-import ./moves { Move, moved }
+import ./loading { amounts_suit_the_moves, amounts_to_pour, are_amounts_for, left_after }
+import ./moves { Move, additions_wait, are_moves_for, draws_wait, moved }
 import ./plan { Plan }
 import ./robot {
   Place, Robot, Trip, after_file, carried, fills, is_source_unchanged, is_filled_only_from,
@@ -37,10 +38,71 @@ spec fn delivers_what_was_asked(trips: [Trip], worklist: Worklist) -> Bool {
   }
 }
 
-// Up to every line, the moves deliver just what the worklist asks for.
-spec fn are_moves_for(moves: [Move], worklist: Worklist) -> Bool {
-  every from: Well?, to: Well?, line: Int {
-    moved(moves, from, to, line) == delivered(worklist.transfers, from, to, line)
+// With the amounts poured, no draw finds too little in a trough, and no smaller amount would do.
+pub proof fn troughs_get_just_enough(worklist: Worklist) {
+  claim if Plan(worklist) returns plan
+      and encode(plan) returns file
+      and amounts_to_pour(worklist.transfers) returns amounts {
+    after_file(file) is some(robot) and every trough: Well {
+      if trough.is_trough and is_on_its_tray(trough, worklist.trough_trays) {
+        is_just_enough(amounts.get(trough) else 0, robot.trips, trough, worklist.trough_trays)
+      }
+    }
+  }
+
+  if Plan(worklist) returns plan
+      and encode(plan) returns file
+      and amounts_to_pour(worklist.transfers) returns amounts
+      and after_file(file) is some(robot) {
+    moves_suit_their_trays(plan.moves, worklist)
+    prove every trough: Well {
+      if trough.is_trough and is_on_its_tray(trough, worklist.trough_trays) {
+        is_just_enough(amounts.get(trough) else 0, robot.trips, trough, worklist.trough_trays)
+      }
+    } by {
+      amounts_suit_the_moves(amounts, worklist.transfers, plan.moves, trough)
+      levels_agree(
+        robot.trips,
+        plan.moves,
+        trough,
+        amounts.get(trough) else 0,
+        worklist.trough_trays,
+      )
+    }
+  }
+}
+
+// What's in a trough that began with this amount, just after all the tips of a trip have drawn.
+spec fn level(amount: Int, trips: [Trip], at: Int, trough: Well, trough_trays: [Tray]) -> Int {
+  require 0 <= at < trips.size
+
+  amount
+    + received(trips[..at], none, trough, trough_trays)
+    - received(trips[..at + 1], trough, none, trough_trays)
+}
+
+// No trip takes the trough below nothing, and if it needs any, some trip leaves it with nothing.
+spec fn is_just_enough(amount: Int, trips: [Trip], trough: Well, trough_trays: [Tray]) -> Bool {
+  (every at in 0..trips.size { level(amount, trips, at, trough, trough_trays) >= 0 })
+    and (amount == 0
+      or any at in 0..trips.size { level(amount, trips, at, trough, trough_trays) == 0 })
+}
+
+proof fn levels_agree(
+  trips: [Trip],
+  moves: [Move],
+  trough: Well,
+  amount: Int,
+  trough_trays: [Tray],
+) {
+  require suit_their_trays(moves, trough_trays) and is_on_its_tray(trough, trough_trays)
+  require trips.size == moves.size
+  require every at in 0..trips.size { makes(trips[at], moves[at]) }
+  claim every at in 0..trips.size {
+    level(amount, trips, at, trough, trough_trays) == left_after(moves, at, trough, amount)
+  } by {
+    trips_deliver(trips[..at], moves[..at], none, trough, trough_trays)
+    trips_deliver(trips[..at + 1], moves[..at + 1], trough, none, trough_trays)
   }
 }
 
@@ -50,7 +112,7 @@ spec fn suit_their_trays(moves: [Move], trough_trays: [Tray]) -> Bool {
 
 // A transfer in a move delivers something, so the worklist has one between the same wells.
 proof fn moves_suit_their_trays(moves: [Move], worklist: Worklist) {
-  require are_moves_for(moves, worklist)
+  require are_moves_for(moves, worklist.transfers)
   claim suit_their_trays(moves, worklist.trough_trays)
 
   prove every move in moves, transfer in move.transfers {
@@ -65,7 +127,8 @@ proof fn moves_suit_their_trays(moves: [Move], worklist: Worklist) {
 }
 
 proof fn worklist_is_delivered(trips: [Trip], moves: [Move], worklist: Worklist) {
-  require are_moves_for(moves, worklist) and suit_their_trays(moves, worklist.trough_trays)
+  require are_moves_for(moves, worklist.transfers)
+    and suit_their_trays(moves, worklist.trough_trays)
   require trips.size == moves.size
   require every at in 0..trips.size { makes(trips[at], moves[at]) }
   claim delivers_what_was_asked(trips, worklist)

@@ -40,7 +40,7 @@ pub spec fn suits_its_trays(transfer: Transfer, trough_trays: [Tray]) -> Bool {
 
 pub spec fn is_in_order(transfers: [Transfer]) -> Bool {
   every later in 0..transfers.size {
-    every earlier in 0..later { transfers[earlier].line <= transfers[later].line }
+    every earlier in 0..later { transfers[earlier].line < transfers[later].line }
   }
 }
 
