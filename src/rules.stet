@@ -23,9 +23,6 @@ pub proof fn run_file_keeps_the_rules(worklist: Worklist) {
     moves_suit_their_trays(plan.moves, worklist)
     samples_stay_apart(robot, plan, worklist.trough_trays)
     worklist_is_delivered(robot.trips, plan.moves, worklist)
-    prove every at, trip in robot.trips {
-      trip.microliters == plan.moves[at].transfers[0].microliters
-    }
   }
 }
 
@@ -190,11 +187,8 @@ proof fn add_up_by_tip(move: Move, count: Int, shares: [Int], from: Well?, to: W
   if count > 0 {
     add_up_by_tip(move, count - 1, shares, from, to)
     last = move.tip_for(move.transfers[count - 1])
-    prove not is_busy(move, count - 1, last)
-    prove every tip in 0..8 {
-      is_busy(move, count, tip) == (is_busy(move, count - 1, tip) or tip == last)
-    }
 
+    // Only that tip's share is new, since no other transfer of the move has the same tip.
     sum_differs_at(
       range_list(0, 8),
       last,

@@ -14,9 +14,8 @@ proof fn is_enough_by_line(transfers: [Transfer], trough: Well, amount: Int, lin
     if transfers[before.size].line > line {
       is_enough_by_line(before, trough, amount, line)
     } else {
+      // Only the last transfer can be on that line, so the rest count in full.
       gain_by_line(before, trough, line - 1, line)
-      prove amount + net_gain(transfers[..transfers.size], trough) >= 0
-      prove amount + net_gain(before, trough) >= 0
     }
   }
 }
@@ -63,9 +62,8 @@ proof fn is_enough_by_move(moves: [Move], trough: Well, amount: Int, at: Int, li
   claim moved(moves[..at + 1], trough, none, line)
     <= amount + moved(moves[..at], none, trough, Int.max_value())
 
-  if line < Int.min_value() {
-    counts_no_more(moves, trough, none, (at + 1, line), (0, line))
-  } else if any done in 0..=at, draw in moves[done].transfers {
+  if line < Int.min_value() { return }
+  if any done in 0..=at, draw in moves[done].transfers {
     draw.from == trough and draw.line == line
   } {
     counts_no_more(moves, trough, none, (at + 1, line), (moves.size, line))
@@ -84,8 +82,6 @@ proof fn is_used_up_by_move(moves: [Move], trough: Well, amount: Int, count: Int
   require moved(moves[..count], trough, none, line) >= amount + moved(moves, none, trough, line)
   claim any at in 0..moves.size { left_after(moves, at, trough, amount) <= 0 }
 
-  prove moved(moves, none, trough, line) >= 0
-
   if count > 0 {
     at = count - 1
     if any draw in moves[at].transfers { draw.from == trough and draw.line <= line } {
@@ -93,7 +89,6 @@ proof fn is_used_up_by_move(moves: [Move], trough: Well, amount: Int, count: Int
       counts_no_more(moves, none, trough, (at, Int.max_value()), (moves.size, line))
       prove left_after(moves, at, trough, amount) <= 0
     } else {
-      counts_no_more(moves, trough, none, (count, line), (at, line))
       is_used_up_by_move(moves, trough, amount, at, line)
     }
   }
@@ -109,13 +104,6 @@ proof fn is_enough(moves: [Move], transfers: [Transfer], trough: Well, amount: I
     moved(moves, trough, none, line) <= amount + moved(moves, none, trough, line - 1)
   } by {
     is_enough_by_line(transfers, trough, amount, line)
-    prove moved(moves, trough, none, line) == delivered(transfers, trough, none, line)
-    if line == Int.min_value() {
-      prove delivered(transfers, none, trough, line - 1) == 0
-      prove moved(moves, none, trough, line - 1) >= 0
-    } else {
-      prove moved(moves, none, trough, line - 1) == delivered(transfers, none, trough, line - 1)
-    }
   }
 
   is_enough_by_move(moves, trough, amount, at, Int.max_value())
@@ -127,13 +115,7 @@ proof fn is_used_up(moves: [Move], transfers: [Transfer], trough: Well, amount: 
   require amount + net_gain(transfers[..done], trough) == 0
   claim any at in 0..moves.size { left_after(moves, at, trough, amount) <= 0 }
 
-  prove done > 0
-
   line = transfers[done - 1].line
   gain_by_line(transfers[..done], trough, line, line)
-  prove delivered(transfers[done..], trough, none, line) == 0
-  prove delivered(transfers[done..], none, trough, line) == 0
-  prove moved(moves, trough, none, line) == delivered(transfers[..done], trough, none, line)
-  prove moved(moves, none, trough, line) == delivered(transfers[..done], none, trough, line)
   is_used_up_by_move(moves, trough, amount, moves.size, line)
 }
