@@ -29,17 +29,34 @@ An existing file is replaced only if it's empty or begins with `PRF1`, as a run 
 
 The exit code is 1 for a mistake in the worklist, 2 for a wrong command line, a worklist that can't be read or a file that mustn't be replaced, 3 if output can't be written or the file in its place can't be read, and 4 if the new file fails the comparison. A crash gives 101, or 102 if memory ran out.
 
+## Troughs
+A tray can hold twelve troughs in place of wells. Each runs under all eight rows of a column, so eight tips can draw from it or dispense into it at once.
+
+    troughs 1          # Like `empty`, this comes before the first transfer. A tray may have both.
+    1:T1 -> 2:A1 150   # The troughs are 1:T1 to 1:T12.
+    2:A1 -> 1:T12 150
+
+A trough counts as one well, except that additions to it don't wait for each other. The report ends with what to load:
+
+    Pour at least 150 µl into 1:T1.
+
+That's the most by which draws from the trough ever exceed additions to it. **It allows nothing for liquid that the tips can't reach,** so add your trough's dead volume. The run file doesn't say which trays hold troughs, so set the trays out as the worklist says.
+
 ## What's proved
-**Reading** (src/worklist.stet). A worklist that's accepted gives just the empty trays and transfers that its lines spell out. No transfer is lost, repeated or out of order, and none draws more than a well that started empty holds by then. No tray is called empty after a transfer. A line that's well formed is never called malformed.
+A trough counts as one well throughout.
+
+**Reading** (src/worklist.stet). A worklist that's accepted gives just the empty trays, trays of troughs and transfers that its lines spell out. No transfer is lost, repeated or out of order, and none draws more than a well that started empty holds by then. No tray is declared after a transfer, and troughs are named on the trays declared to hold them and wells on the rest. A line that's well formed is never called malformed.
 
 **The run file** (src/rules.stet). For every worklist, the robot accepts the bytes that are packed, and as it follows them:
 - Each well receives exactly the microliters that were asked for from each source.
 - A tip enters a source only if it has touched nothing but that well, and liquid that came from it alone since it was last added to.
 - No tip holds more than 200 µl.
+- With the amounts that were worked out for the report poured, no draw finds too little in a trough, and no smaller amount would do. Each is the most by which the list's draws exceed its additions, and a trough that starts empty needs none (src/loading.stet).
 
-**The moves** (src/plan.stet). The bytes make the planned moves in order, each with just the tips over its sources' rows (src/run_file.stet), and in those moves:
-- No well is drawn from until its earlier additions are complete, and none is added to until its earlier draws and additions are. "Earlier" goes by the worklist's lines, whichever plan is chosen.
+**The moves** (src/plan.stet). The bytes make the planned moves in order (src/run_file.stet). Each has just the tips over its sources' rows, or from a trough the first tip and others spaced as its targets are. At a trough the lowest-numbered tip is in row A. In those moves:
+- No well is drawn from until its earlier additions are complete, and none is added to until its earlier draws and additions are, except that additions to a trough don't wait for each other. "Earlier" goes by the worklist's lines, whichever plan is chosen.
 - A transfer is left out of an earlier move that it lines up with only if it has to wait for that move, or for one between the two. A part of a split volume counts as a transfer here. This may not give the fewest moves.
+- A transfer between two troughs has a move to itself.
 - Tips are kept whenever the rule in NOTES.md allows it.
 - There are no more moves than either the plan as listed or the plan by round has. Each transfer's round is the one that NOTES.md defines (src/rounds.stet).
 
@@ -48,17 +65,17 @@ The exit code is 1 for a mistake in the worklist, 2 for a wrong command line, a 
 ### Where the proofs stop
 - "The robot" is src/robot.stet, which restates legacy/runfile.h. It's tested against the C reader, but not against an instrument, and it relies on the facts about the robot in NOTES.md.
 - What a line means is stated in src/notation.stet, which relies on Stet's library to find lines, words and digits.
-- A tray that the worklist calls empty is taken to be so.
+- A tray that the worklist calls empty, or says holds troughs, is taken to be so.
 - The file in the run file's place is looked at just before the save. One that another program writes there between the two would still be replaced.
 - The claims are about runs that finish. They don't rule out a crash, such as from running out of memory.
 
 ## What's checked on every run
-The old reader follows both files. Each well has to receive the same microliters from each source, in the same order, and at the same point in both wells' histories. The new file has to declare just the worklist's empty trays, and no tip in it may carry anything over or hold too much. It's proved that the comparison passes only if the reader reports all of that, but not that the reader is right.
+The old reader follows both files, and is told which trays hold troughs. Each well has to receive the same microliters from each source, in the same order, and at the same point in both wells' histories. A trough's additions between two draws may come in any order. The new file has to declare just the worklist's empty trays, and no tip in it may carry anything over or hold too much. It's proved that the comparison passes only if the reader reports all of that, but not that the reader is right.
 
 ## What's only tested
 - All of the C code, and so that the old writer's file does what the worklist asks. src/robot.tests sets the reader beside the robot of the proofs, on good and bad files. test/sanitizers.sh runs the C under ASan and UBSan on 20,000 generated files, most of them damaged, and is skipped if the compiler has no sanitizers.
 - That a good worklist passes the comparison and does get saved, that passing means the same mixtures, and that a kept tip has touched no mixture but its source's. src/model.tests runs generated worklists against a model that mixes real liquid, and test/large.sh runs one of nearly a million transfers.
-- That the second plan goes in the order that NOTES.md gives, and which plan is chosen when their moves are equal. src/plan.tests compares the bytes with a slow model's.
+- That the second plan goes in the order that NOTES.md gives, and which plan is chosen when their moves are equal. src/plan.tests compares the bytes, and each plan's moves and tips, with a slow model's.
 - That the parts of a split volume are even, and that a protocol in which each row keeps to its own wells takes no more moves for eight rows than for one.
 - That a comment can't hide lines that end with a lone CR or another of Unicode's line breaks, and which line and problem a refusal names.
-- The report, that it stays out of the run file, that an empty file or an earlier run file does get replaced, the exit codes, and saving all or nothing.
+- The report, including how the amounts to pour are printed, that it stays out of the run file, that an empty file or an earlier run file does get replaced, the exit codes, and saving all or nothing.
