@@ -124,7 +124,9 @@ type Schedule {
   positions: Map<Route, List<Size>> = Map(),  // of each route's moves, in rising order
   added_until: Map<Well, Size> = Map(),  // how many moves it takes to finish a well's additions
   drawn_until: Map<Well, Size> = Map(),  // and its draws
-  repeated_until: Map<(Route, Well), Size> = Map(),  // and a source's part in a route to a trough
+
+  // For a route into a trough, how many moves it takes to finish one source's additions along it.
+  repeated_until: Map<(Route, Well), Size> = Map(),
 }
   claim every route, positions in @positions {
     every at in positions {
@@ -150,8 +152,8 @@ type Schedule {
       at < until(@added_until, transfer.to) and at < until(@drawn_until, transfer.from)
     }
   }
-  // A source has a place in no later move of that route, and in each earlier one that it could
-  // join.
+  // A source is in none of that route's moves from its count on, and is already in each earlier one
+  // that it's ready for. So its next part starts looking at that count.
   claim every _, count in @repeated_until { count <= @moves.size }
   claim every at, move in @moves, transfer in move.transfers {
     if transfer.to.is_trough {
