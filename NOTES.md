@@ -1,7 +1,7 @@
 # Notes
 
 ## Open questions
-None.
+**What should happen when a transfer from another tray has to wait for one from a `last` tray?** With `last 4`, take `4:A1 -> 3:A1 50` and then `3:A1 -> 5:A1 20`, or a stop solution added to 3:A1 after its substrate. The ticket would make the second transfer first, which breaks rule 2 or 4. The rules win: that transfer goes in the last group too, and so does any that waits for it. The report doesn't mention it, since the ticket allows no new line. The other choices are to make that well's substrate early, which gives it a head start, or to refuse the list.
 
 ## Rules that must always hold
 1. Every well receives exactly the same whole microliters from each source under both writers.
@@ -10,9 +10,11 @@ None.
 4. Nothing is added to a well ahead of its turn: the draws and additions that were listed earlier come first. Additions to a trough don't wait for each other, though.
 5. A tip is never asked to hold more than it can.
 6. A run file is saved only if the old reader finds that it does what the old writer's does, and it's never saved in part.
-7. No worklist takes more moves than its plan as listed does.
+7. No worklist takes more moves than its plan as listed does. Both plans follow its `last` lines.
 8. A file that has something in it, and doesn't begin as a run file does, is never changed.
 9. With the amounts in the report poured, no draw in the run file finds too little in a trough, and no smaller amount would do.
+10. A worklist without a `last` line gives the same report and bytes as it did before that line existed.
+11. A `last` line never changes the old writer's row of the report, or the amounts to pour.
 
 "Earlier" and "its turn" go by the order in which the worklist was written, whichever plan is chosen. A trough counts as one well in every rule and refusal, whichever rows the tips enter it in.
 
@@ -29,6 +31,8 @@ The rest are about the program.
 
 - A transfer *waits for* each one listed before it that adds to its source, draws from its target, or adds to its target if that isn't a trough. Its *round* is 1 if it waits for none, and otherwise one more than the highest round among those. Rounds count whole transfers, before any volume is split.
 - A worklist has two plans. One takes the transfers as listed. The other takes them by round, and within a round by the source's tray, column and row, and then as listed. In both, each transfer joins the first move that it can.
+- The *last group* is the transfers from the trays that `last` lines name, and every transfer that waits for one in the group. Both plans take it after the rest, and keep their own order within it and within the rest. Rounds are still counted over the whole list as written.
+- `last` goes by a transfer's source, whether that's a well or a trough. Several trays make one group, whatever the order of their lines, and one that's never drawn from changes nothing.
 - The run file has the plan with fewer moves, or else the one with fewer tips, or else the one as listed. The old writer always follows the list.
 - Draws from one well may change order if nothing is added to it between them.
 - Transfers line up if they have the same volume, the same source column and the same target column, and shift by the same number of rows. Gaps are allowed.
@@ -40,8 +44,8 @@ The rest are about the program.
 - The comparison lets a trough's additions between two draws come in any order. A trough that's added to counts as one well filled, and `--wells` lists its sources in the order that the worklist first adds them.
 - The amount to pour into a trough is the most by which draws from it exceed additions to it, at any point in the list. The report ends with a line for each trough that needs any, by tray and then by number.
 - A well that has been drained still counts as having traces of what it held.
-- A worklist is refused at its first malformed line. It's also refused for a transfer from a well to itself, an `empty` or `troughs` line after a transfer, or a draw of more than a well that started empty holds by then.
-- A well's name on a tray of troughs makes its line malformed, and so does a trough's name on a tray that no earlier line declared to hold troughs. `empty` and `troughs` lines may be repeated, and a tray may have both, in either order.
+- A worklist is refused at its first malformed line. It's also refused for a transfer from a well to itself, an `empty`, `troughs` or `last` line after a transfer, or a draw of more than a well that started empty holds by then.
+- A well's name on a tray of troughs makes its line malformed, and so does a trough's name on a tray that no earlier line declared to hold troughs. `empty`, `troughs` and `last` lines each name just one tray. They may be repeated, and a tray may have any of them, in any order.
 - Lines end with LF or CR LF. A comment that goes on after any other line break (a lone CR, VT, FF, NEL, U+2028 or U+2029) is refused, since it could hide transfers.
 - A worklist is UTF-8, and a row's letter or a trough's T may be in either case. One with no transfers gives a run with no moves.
 - The run file can't be the worklist, or the file or pipe that the report is printed to. Those are refused with exit code 2.
