@@ -239,6 +239,22 @@ test "a mistake with troughs is refused with its line and what's wrong" with sce
   })
 }
 
+test "a mistake in a `last` line is refused with its line and what's wrong" with scenarios {
+  with_tool(() => {
+    write_file("late", "1:A1 -> 3:A1 20\nlast 4\n4:A1 -> 3:A1 5\n")
+    expect run_command("late run")
+      == refusal(1, "line 2: 'last' has to come before the first transfer")
+
+    write_file("well", "empty 3\nlast 4\nlast 4:A1\n4:A1 -> 3:A1 5\n")
+    expect run_command("well run") == refusal(1, "line 3: a tray is a number from 1 to 255")
+
+    write_file("two", "last 4 5\n")
+    forms = "a transfer such as '1:A1 -> 2:B3 50', or 'empty', 'troughs' or 'last' and one tray"
+    expect run_command("two run") == refusal(1, "line 1: expected {forms}")
+    expect read_file("run") == earlier_run
+  })
+}
+
 const not_a_run_file = "the run file would replace a file that isn't a run file"
 
 test "a second worklist isn't taken for the run file, but an empty file is" with scenarios {

@@ -48,6 +48,15 @@ pub spec fn declares_troughs(line: [u8], tray: Tray) -> Bool {
   words_of(line) is [keyword, number] and keyword == "troughs".bytes and spells_number(number, tray)
 }
 
+// As in `last 4`.
+pub spec fn declares_last(line: [u8], tray: Tray) -> Bool {
+  words_of(line) is [keyword, number] and keyword == "last".bytes and spells_number(number, tray)
+}
+
+pub spec fn declares(line: [u8], tray: Tray) -> Bool {
+  declares_empty(line, tray) or declares_troughs(line, tray) or declares_last(line, tray)
+}
+
 // It's a well on a tray that these lines declare to hold troughs, or a trough on any other.
 pub spec fn is_misnamed(well: Well, lines: [Str]) -> Bool {
   well.is_trough != any line in lines { declares_troughs(line, well.tray) }
@@ -64,9 +73,7 @@ pub spec fn asks_for(line: [u8], transfer: Transfer) -> Bool {
 
 pub spec fn is_malformed(line: [u8]) -> Bool {
   not is_blank(line)
-    and (every tray: Tray {
-      not declares_empty(line, tray) and not declares_troughs(line, tray)
-    })
+    and (every tray: Tray { not declares(line, tray) })
     and every transfer: Transfer { not asks_for(line, transfer) }
 }
 
@@ -76,6 +83,7 @@ pub spec fn is_reading_of(
   lines: [Str],
   empty_trays: [Tray],
   trough_trays: [Tray],
+  last_trays: [Tray],
   transfers: [Transfer],
 ) -> Bool {
   (every tray in empty_trays {
@@ -83,6 +91,9 @@ pub spec fn is_reading_of(
   })
     and (every tray in trough_trays {
       any line in lines { declares_troughs(line, tray) }
+    })
+    and (every tray in last_trays {
+      any line in lines { declares_last(line, tray) }
     })
     and (every transfer in transfers {
       1 <= transfer.line <= lines.size and asks_for(lines[transfer.line - 1], transfer)
@@ -92,6 +103,7 @@ pub spec fn is_reading_of(
       is_blank(line)
         or (any tray in empty_trays { declares_empty(line, tray) })
         or (any tray in trough_trays { declares_troughs(line, tray) })
+        or (any tray in last_trays { declares_last(line, tray) })
         or any transfer in transfers { transfer.line == index + 1 }
     }
 }

@@ -1,7 +1,7 @@
 // What the user asks the robot to do: a list of transfers between wells.
 import ./notation {
-  asks_for, declares_empty, declares_troughs, has_line_break, is_blank, is_malformed, is_misnamed,
-  is_reading_of, spells_number, spells_well,
+  asks_for, declares, declares_empty, declares_last, declares_troughs, has_line_break, is_blank,
+  is_malformed, is_misnamed, is_reading_of, spells_number, spells_well,
 }
 
 // A run file has one byte for a tray's number, and two for a volume.
@@ -23,6 +23,7 @@ pub type Worklist {
   // Any other tray is taken to start with a different sample in each well.
   pub readonly empty_trays: List<Tray>,
   pub readonly trough_trays: List<Tray>,  // These hold twelve troughs in place of wells.
+  pub readonly last_trays: List<Tray>,    // Transfers from these are made after the rest.
   pub readonly transfers: List<Transfer>,
 }
   claim every transfer in @transfers { suits_its_trays(transfer, @trough_trays) }
@@ -94,7 +95,7 @@ spec fn never_runs_dry(empty_trays: [Tray], transfers: [Transfer]) -> Bool {
 }
 
 pub table Problem | message: LogLine {
-  bad_line        | "expected a transfer such as '1:A1 -> 2:B3 50', or 'empty' or 'troughs' and a tray"
+  bad_line        | "expected a transfer such as '1:A1 -> 2:B3 50', or 'empty', 'troughs' or 'last' and one tray"
   hidden_line     | "a comment has a line break inside it, but lines have to end with LF or CR LF"
   bad_tray        | "a tray is a number from 1 to 255"
   bad_well        | "a well is a tray and a place from A1 to H12, such as 2:B3"
@@ -105,6 +106,7 @@ pub table Problem | message: LogLine {
   same_well       | "a well can't be transferred to itself"
   late_empty      | "'empty' has to come before the first transfer"
   late_troughs    | "'troughs' has to come before the first transfer"
+  late_last       | "'last' has to come before the first transfer"
   too_little      | "the source starts empty, and doesn't hold that much by this line"
 }
 
@@ -155,7 +157,7 @@ fn hides_a_line(remark: Str) -> Bool {
   line_breaks.any(mark => remark.cut_text(mark).1 is some(rest) and not rest.is_blank())
 }
 
-type Entry = blank | empty(Tray) | troughs(Tray) | transfer(Transfer)
+type Entry = blank | empty(Tray) | troughs(Tray) | last(Tray) | transfer(Transfer)
 
 fn parse_entry(text: Str, line: Int) -> Entry {
   claim if succeeds {
@@ -163,12 +165,15 @@ fn parse_entry(text: Str, line: Int) -> Entry {
       :blank => is_blank(text)
       :empty(tray) => declares_empty(text, tray)
       :troughs(tray) => declares_troughs(text, tray)
+      :last(tray) => declares_last(text, tray)
       :transfer(transfer) => transfer.line == line and asks_for(text, transfer)
     }
   }
 
   claim if fails Problem.hidden_line { has_line_break(text) } else if fails { is_malformed(text) }
-  claim not fails Problem.late_empty and not fails Problem.late_troughs
+  claim not fails Problem.late_empty
+    and not fails Problem.late_troughs
+    and not fails Problem.late_last
   claim not fails Problem.needs_trough and not fails Problem.needs_well
   claim never fails Problem.too_little
 
@@ -179,6 +184,7 @@ fn parse_entry(text: Str, line: Int) -> Entry {
     [] => :blank
     ["empty", tray] => :empty(parse_tray(tray))
     ["troughs", tray] => :troughs(parse_tray(tray))
+    ["last", tray] => :last(parse_tray(tray))
     [source, "->", target, volume] => {
       (from, to) = (parse_well(source), parse_well(target))
       if from == to { fail Problem.same_well }
@@ -229,13 +235,15 @@ pub fn Worklist.parse(text: Str) -> Worklist {
 
   // Both writers work from this one reading, so the comparison can't catch a mistake in it.
   claim if succeeds {
-    is_reading_of(all_lines, result.empty_trays, result.trough_trays, result.transfers)
+    is_reading_of(
+      all_lines, result.empty_trays, result.trough_trays, result.last_trays, result.transfers,
+    )
   }
 
   // What's declared of a tray after a transfer might not have been so for that transfer.
   claim if succeeds {
     every at, line in all_lines, transfer in result.transfers, tray: Tray {
-      if declares_empty(line, tray) or declares_troughs(line, tray) { at + 1 < transfer.line }
+      if declares(line, tray) { at + 1 < transfer.line }
     }
   }
 
@@ -247,6 +255,8 @@ pub fn Worklist.parse(text: Str) -> Worklist {
         and any earlier in all_lines[..line - 1], transfer: Transfer { asks_for(earlier, transfer) }
       :late_troughs => (any tray: Tray { declares_troughs(all_lines[line - 1], tray) })
         and any earlier in all_lines[..line - 1], transfer: Transfer { asks_for(earlier, transfer) }
+      :late_last => (any tray: Tray { declares_last(all_lines[line - 1], tray) })
+        and any earlier in all_lines[..line - 1], transfer: Transfer { asks_for(earlier, transfer) }
       :needs_trough | :needs_well => any transfer: Transfer {
         asks_for(all_lines[line - 1], transfer)
           and (is_misnamed(transfer.from, all_lines[..line - 1])
@@ -257,12 +267,13 @@ pub fn Worklist.parse(text: Str) -> Worklist {
     }
   }
 
-  var empty_trays = List<Tray>(), trough_trays = List<Tray>(), transfers = List<Transfer>()
+  var empty_trays = List<Tray>(), trough_trays = List<Tray>(), last_trays = List<Tray>()
+  var transfers = List<Transfer>()
   lines = text.trim_prefix("\u{feff}").lines()
   for index, entry_text in lines {
-    invariant is_reading_of(lines[..index], empty_trays, trough_trays, transfers)
+    invariant is_reading_of(lines[..index], empty_trays, trough_trays, last_trays, transfers)
     invariant every at, done in lines[..index], transfer in transfers, tray: Tray {
-      if declares_empty(done, tray) or declares_troughs(done, tray) { at + 1 < transfer.line }
+      if declares(done, tray) { at + 1 < transfer.line }
     }
 
     line = index + 1
@@ -274,6 +285,8 @@ pub fn Worklist.parse(text: Str) -> Worklist {
       :empty(tray) => empty_trays.push_unique(tray)
       :troughs(_) if not transfers.is_empty() => fail BadLine { line, problem: :late_troughs }
       :troughs(tray) => trough_trays.push_unique(tray)
+      :last(_) if not transfers.is_empty() => fail BadLine { line, problem: :late_last }
+      :last(tray) => last_trays.push_unique(tray)
       :transfer(transfer) => {
         check_kinds(trough_trays, transfer)
         transfers.push(transfer)
@@ -282,5 +295,5 @@ pub fn Worklist.parse(text: Str) -> Worklist {
   }
 
   check_volumes(empty_trays, transfers)
-  Worklist { empty_trays, trough_trays, transfers }
+  Worklist { empty_trays, trough_trays, last_trays, transfers }
 }

@@ -13,6 +13,13 @@ test "a tray may hold troughs, and be empty too" {
   expect worklist.transfers[0].to == Well { tray: 1, row: 0, column: 11, is_trough: true }
 }
 
+test "any tray may go last, and be named more than once" {
+  worklist =
+    Worklist.parse("last 4\ntroughs 4\nlast 255 # unused\nempty 4\nlast 04\n1:A1 -> 4:T1 5")
+  expect worklist.last_trays == [4, 255]
+  expect worklist.empty_trays == [4] and worklist.trough_trays == [4]
+}
+
 // The lines that declare the trays on which these transfers name troughs.
 fn declarations(transfers: [Transfer]) -> Text {
   troughs = transfers.flat_map(it => [it.from, it.to]).filter(well => well.is_trough)
@@ -119,6 +126,12 @@ test refusal {
   "troughs 1\n1:T1 -> 2:T3 5"         => (2, :needs_well)
   "1:T1 -> 2:A1 5\ntroughs 1"         => (1, :needs_well)
   "1:A1 -> 2:A1 5\ntroughs 3"         => (2, :late_troughs)
+  "last"                              => (1, :bad_line)
+  "last 1 2"                          => (1, :bad_line)
+  "last 0"                            => (1, :bad_tray)
+  "last 256"                          => (1, :bad_tray)
+  "last 1,2"                          => (1, :bad_tray)
+  "last 4\n1:A1 -> 2:A1 5\nlast 4"    => (3, :late_last)
 }
 
 test "transfers aren't lost in a comment if lines end with a lone CR" {
