@@ -210,6 +210,92 @@ test "what to pour allows for refills, and goes by tray and then by number" with
   })
 }
 
+test "substrate goes into a column in one move, even with a control listed first" with scenarios {
+  lines = "ABCDEFG".chars.map(row => {
+    "1:T1 -> 3:{row}1 40, 2:{row}1 -> 3:{row}1 10, 4:T1 -> 3:{row}1 50"
+  })
+
+  with_tool(() => {
+    expect report_on("troughs 1, troughs 4, last 4, 4:T1 -> 3:H1 50, {lines.join(",")}") == """
+      writer  moves  tips  largest draw  bytes
+      old        22    22         50 µl    251
+      new         3    22         50 µl     42
+      Both writers fill 8 wells in the same way.
+      Pour at least 280 µl into 1:T1.
+      Pour at least 400 µl into 4:T1.
+
+      """
+  })
+}
+
+test "the saved file draws from a last tray after the others" with scenarios {
+  with_tool(() => {
+    expect report_on("last 1, 1:A1 -> 3:A1 5, 2:B1 -> 3:B1 20, 1:B1 -> 3:B1 5") == """
+      writer  moves  tips  largest draw  bytes
+      old         3     3         20 µl     42
+      new         2     3         20 µl     31
+      Both writers fill 2 wells in the same way.
+
+      """
+
+    // Each move takes tips, draws, dispenses and drops them.
+    saved = read_file_bytes("run") else panic("the run file is there")
+    expect saved[4..15] == [2, 0b10, 3, 2, 0x10, 20, 0, 4, 3, 0x10, 5]
+    expect saved[15..26] == [2, 0b11, 3, 1, 0x00, 5, 0, 4, 3, 0x00, 5]
+  })
+}
+
+test "a last tray may start empty, and be filled by ordinary transfers" with scenarios {
+  first = "2:A1 -> 1:A1 300, 2:B1 -> 1:A1 30, 1:A1 -> 3:A1 250"
+  second = "2:A2 -> 5:A1 10, 5:A1 -> 5:A2 10, 5:A2 -> 3:A2 10, 1:A1 -> 3:A2 50"
+  with_tool(() => {
+    expect report_on("empty 1, last 1, empty 3, {first}, {second}", "--wells") == """
+      well  source  old µl  new µl
+      1:A1  2:A1       300     300
+      1:A1  2:B1        30      30
+      3:A1  1:A1       250     250
+      3:A2  5:A2        10      10
+      3:A2  1:A1        50      50
+      5:A1  2:A2        10      10
+      5:A2  5:A1        10      10
+
+      writer  moves  tips  largest draw  bytes
+      old         7     7        300 µl     90
+      new         9     6        150 µl    103
+      Both writers fill 5 wells in the same way.
+
+      """
+  })
+}
+
+test "several trays may go last" with scenarios {
+  lines = "2:A1 -> 3:A1 10, 1:A1 -> 3:A1 5, 4:B1 -> 3:B1 30, 2:B1 -> 3:B1 10, 1:B1 -> 3:B1 5"
+  with_tool(() => {
+    expect report_on("last 2, last 1, last 2, last 9, {lines}") == """
+      writer  moves  tips  largest draw  bytes
+      old         5     5         30 µl     64
+      new         3     5         30 µl     42
+      Both writers fill 2 wells in the same way.
+
+      """
+  })
+}
+
+test "tips are kept between the moves from a last tray" with scenarios {
+  first = "1:T1 -> 3:A1 30, 2:A1 -> 4:A1 10, 4:A1 -> 5:A1 10"
+  second = "1:T1 -> 3:A2 40, 5:A1 -> 3:A3 10, 1:T1 -> 3:A3 50"
+  with_tool(() => {
+    expect report_on("troughs 1, empty 3, last 1, {first}, {second}") == """
+      writer  moves  tips  largest draw  bytes
+      old         6     6         50 µl     77
+      new         6     4         50 µl     71
+      Both writers fill 5 wells in the same way.
+      Pour at least 120 µl into 1:T1.
+
+      """
+  })
+}
+
 test "a run that's refused leaves both files as they were" with scenarios {
   with_tool(() => {
     write_file("bad", "1:A1 -> 2:A1 5\n1:A1 -> 1:A1 5\n")

@@ -1,4 +1,5 @@
 // Turns a worklist into what the robot will do. The rules of NOTES.md are claimed here.
+import ./last_group { put_last }
 import ./moves { Move, additions_wait, are_combined, combine, draws_wait, moved }
 import ./rounds
 import ./tips { has_no_carryover, may_keep_tips }
@@ -21,15 +22,15 @@ pub type Plan {
     every transfer in move.transfers { transfer.microliters <= tip_capacity }
   }
 
-// Splits and combines the transfers, taking them in the order given.
-fn plan_for(transfers: [Transfer], empty_trays: [Tray]) -> Plan {
+// Splits and combines the transfers, taking them in the order given, but the last group last.
+fn plan_for(transfers: [Transfer], empty_trays: [Tray], last_trays: [Tray]) -> Plan {
   proved require is_in_turn(transfers)
   claim result.empty_trays == empty_trays
   claim every from: Well?, to: Well?, line: Int {
     moved(result.moves, from, to, line) == delivered(transfers, from, to, line)
   }
 
-  moves = combine(volumes.split(transfers))
+  moves = combine(put_last(volumes.split(transfers), last_trays))
   tip_changes = tips.changes(moves, empty_trays)
   Plan { empty_trays, moves, tip_changes }
 }
@@ -54,11 +55,16 @@ pub fn Plan.new(worklist: Worklist) -> Plan {
   }
 
   // Neither order would take fewer moves.
-  claim result.moves.size <= combine(volumes.split(worklist.transfers)).size
-  claim result.moves.size <= combine(volumes.split(rounds.by_round(worklist.transfers))).size
+  claim result.moves.size
+    <= combine(put_last(volumes.split(worklist.transfers), worklist.last_trays)).size
+  claim result.moves.size
+    <= combine(
+      put_last(volumes.split(rounds.by_round(worklist.transfers)), worklist.last_trays)
+    ).size
 
-  as_listed = plan_for(worklist.transfers, worklist.empty_trays)
-  by_round = plan_for(rounds.by_round(worklist.transfers), worklist.empty_trays)
+  as_listed = plan_for(worklist.transfers, worklist.empty_trays, worklist.last_trays)
+  by_round =
+    plan_for(rounds.by_round(worklist.transfers), worklist.empty_trays, worklist.last_trays)
   if (by_round.moves.size, by_round.tip_count()) < (as_listed.moves.size, as_listed.tip_count()) {
     by_round
   } else {

@@ -9,7 +9,7 @@ fn outline(lines: Str) -> Text { Plan(parsed(lines)).outline() }
 
 fn listed_plan(lines: Str) -> Plan {
   worklist = parsed(lines)
-  plan_for(worklist.transfers, worklist.empty_trays)
+  plan_for(worklist.transfers, worklist.empty_trays, worklist.last_trays)
 }
 
 // Describes each move by its lines and volume, with a star if it begins with new tips.
@@ -62,6 +62,29 @@ test "with as many moves, the plan with fewer tips is chosen" {
 
 test "with as many moves and tips, the plan as listed is chosen" {
   expect outline("1:A2 -> 2:A2 5, 1:A1 -> 2:A1 5") == "*1:5 *2:5"
+}
+
+test "a last tray's transfers are combined after the others" {
+  expect outline("last 1, 1:A1 -> 3:A1 5, 2:B1 -> 3:B1 20, 1:B1 -> 3:B1 5") == "*3:20 *2+4:5"
+}
+
+test "a tray's substrate goes in on moves 25 to 36, though it's listed well by well" {
+  wells = List.filled_by(96, at => "{Char("ABCDEFGH"[at % 8])}{at / 8 + 1}")
+  lines = wells.map(at => "1:T1 -> 3:{at} 40, 2:{at} -> 3:{at} 10, 4:T1 -> 3:{at} 50")
+  plan = Plan(parsed("troughs 1, troughs 4, last 4, {lines.join(",")}"))
+  expect plan.moves.map(move => move.transfers[0].from.tray == 4)
+    == List.filled(24, false) + List.filled(12, true)
+}
+
+test "rounds are counted over the whole list, and not within the last group" {
+  // Line 4 waits for line 3, so it's in round 2, and follows the group's higher columns.
+  lines = "2:A1 -> 3:A1 9, 1:A1 -> 3:A1 5, 1:A2 -> 3:A2 6, 1:A3 -> 3:A3 7, 1:A2 -> 3:A4 8"
+  expect outline("last 1, empty 3, {lines}") == "*3:9 *5:6 7:8 *6:7 *4:5"
+}
+
+test "a well is drawn from after all the parts of its substrate, though that goes last" {
+  expect outline("last 4, 4:A1 -> 3:A1 300, 3:A1 -> 5:A1 20, 3:B1 -> 5:B1 20")
+    == "*4:20 *2:150 *2:150 *3:20"
 }
 
 // One step of a protocol, which is made in the same way in each row.
@@ -208,7 +231,7 @@ test "each part joins the first move that it can, and tips are kept by the rule"
   lines = "{declarations(trough_trays)}, {lines_for(random_transfers(edit rng, trough_trays))}"
   listed = parsed(lines).transfers
   transfers = if each(true, false) { listed } else { slowly_by_round(listed) }
-  (plan, moves) = (plan_for(transfers, [3]), slowly_combined(transfers))
+  (plan, moves) = (plan_for(transfers, [3], []), slowly_combined(transfers))
   expect plan.moves.map(move => move.transfers) == moves
   expect plan.tip_changes == slow_tip_changes(moves, [3])
 }
