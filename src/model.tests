@@ -150,9 +150,10 @@ fn Bench.name(self, place: Place) -> Text {
   "{place.tray}:{Char(letter)}{place.column + 1}"
 }
 
-fn Bench.worklist_of(self, requests: [Request]) -> Worklist {
+fn Bench.worklist_of(self, requests: [Request], last_trays: [Int] = []) -> Worklist {
   lines = @empty_trays.map(tray => "empty {tray}")
     + @trough_trays.map(tray => "troughs {tray}")
+    + last_trays.map(tray => "last {tray}")
     + requests.map(request => "{@name(request.from)} -> {@name(request.to)} {request.volume}")
   Worklist.parse(lines.join("\n"))
 }
@@ -206,7 +207,13 @@ test "a run file leaves what making each transfer by hand would" (seed: u64) {
     made.push(request)
   }
 
-  worklist = expected.worklist_of(made)
+  last_trays: List<Int> = if each(false, true) {
+    [1, 2, 3, 4].filter(_ => rng.below(3) == 0)
+  } else {
+    []
+  }
+
+  worklist = expected.worklist_of(made, last_trays)
   file = run_file.encode(Plan(worklist))
   actual = bench_after(file, trough_trays)
   expect_same_contents(actual, expected)
@@ -225,13 +232,19 @@ test "a run file leaves what making each transfer by hand would" (seed: u64) {
 
   // The old reader has to agree with the model, and so accept the file.
   var tallied = Map<(Text, Text), Int>()
-  for portion in compare(worklist, file).newer.tally.portions {
+  comparison = compare(worklist, file)
+  for portion in comparison.newer.tally.portions {
     tallied.get_or_insert(("{portion.from}", "{portion.to}"), 0) += portion.microliters
   }
 
   expect tallied == Map.of_pairs(
     expected.received.map(((from, to), total) => ((expected.name(from), expected.name(to)), total))
   )
+
+  // The old writer and the amounts to pour take no notice of `last` lines.
+  plain = expected.worklist_of(made)
+  expect compare(plain, file).older == comparison.older
+  expect loading.amounts_to_pour(plain.transfers) == amounts
 }
 
 test "a file that passes the comparison leaves the right mixtures, even if its order is another" (

@@ -140,6 +140,18 @@ fn slowly_by_round(listed: [Transfer]) -> List<Transfer> {
   numbered.map(pair => pair.1)
 }
 
+// The group is worked out from the list as written, and then moved to the end of the order given.
+fn slowly_put_last(order: [Transfer], listed: [Transfer], last_trays: [Tray]) -> List<Transfer> {
+  var group = List<Transfer>()
+  for it in listed {
+    if last_trays.has(it.from.tray) or group.any(earlier => waits_for(it, earlier)) {
+      group.push(it)
+    }
+  }
+
+  order.filter(it => not group.has(it)) + order.filter(it => group.has(it))
+}
+
 fn are_in_one_column(a: Well, b: Well) -> Bool {
   a.tray == b.tray and a.column == b.column and a.row != b.row
 }
@@ -216,7 +228,7 @@ fn random_transfers(edit rng: random.Rng, trough_trays: [Tray]) -> List<Transfer
   transfers
 }
 
-fn random_trough_trays(edit rng: random.Rng) -> List<Tray> {
+fn random_trays(edit rng: random.Rng) -> List<Tray> {
   trays: List<Tray> = [1, 2, 3]
   trays.filter(_ => rng.below(2) == 0)
 }
@@ -227,22 +239,27 @@ fn declarations(trough_trays: [Tray]) -> Text {
 
 test "each part joins the first move that it can, and tips are kept by the rule" (seed: u64) {
   var rng = random.new(seed)
-  trough_trays = random_trough_trays(edit rng)
+  trough_trays = random_trays(edit rng)
   lines = "{declarations(trough_trays)}, {lines_for(random_transfers(edit rng, trough_trays))}"
   listed = parsed(lines).transfers
   transfers = if each(true, false) { listed } else { slowly_by_round(listed) }
-  (plan, moves) = (plan_for(transfers, [3], []), slowly_combined(transfers))
+  last_trays = if each(false, true) { random_trays(edit rng) } else { [] }
+  plan = plan_for(transfers, [3], last_trays)
+  moves = slowly_combined(slowly_put_last(transfers, listed, last_trays))
   expect plan.moves.map(move => move.transfers) == moves
   expect plan.tip_changes == slow_tip_changes(moves, [3])
 }
 
 test "the run file is the better of the list's own and the one for sorting it by hand" (seed: u64) {
   var rng = random.new(seed)
-  trough_trays = if each(false, true) { random_trough_trays(edit rng) } else { [] }
+  trough_trays = if each(false, true) { random_trays(edit rng) } else { [] }
   (start, transfers) = (declarations(trough_trays), random_transfers(edit rng, trough_trays))
-  lines = "{start}, {lines_for(transfers)}"
-  as_listed = run_file.encode(listed_plan(lines))
-  sorted = run_file.encode(listed_plan("{start}, {lines_for(slowly_by_round(transfers))}"))
+  last_trays = if each(false, true) { random_trays(edit rng) } else { [] }
+  lines = start + last_trays.map(tray => ", last {tray}").join("") + ", {lines_for(transfers)}"
+  listed_order = slowly_put_last(transfers, transfers, last_trays)
+  round_order = slowly_put_last(slowly_by_round(transfers), transfers, last_trays)
+  as_listed = run_file.encode(listed_plan("{start}, {lines_for(listed_order)}"))
+  sorted = run_file.encode(listed_plan("{start}, {lines_for(round_order)}"))
   (first, second) = (Legacy.read(as_listed, trough_trays), Legacy.read(sorted, trough_trays))
   is_better =
     second.moves < first.moves or (second.moves == first.moves and second.tips < first.tips)

@@ -70,3 +70,19 @@ awk 'BEGIN {
 }' > list
 "$PROGRAM" list run > out
 expect_figures new 300000 500000
+
+# Adds buffer, a sample and substrate to each well of 250 trays, a well at a time, and then moves
+# some of each well on to tray 5, 8 times over. Nearly all of that has to wait for a substrate.
+awk 'BEGIN {
+  print "troughs 1\ntroughs 4\nlast 4"
+  for (pass = 0; pass < 8; pass++) for (tray = 6; tray < 256; tray++)
+    for (column = 1; column <= 12; column++) for (row = 65; row < 73; row++) {
+      at = sprintf("%c%d", row, column)
+      printf "1:T1 -> %d:%s 40\n2:%s -> %d:%s 10\n", tray, at, at, tray, at
+      printf "4:T1 -> %d:%s 50\n%d:%s -> 5:%s 20\n", tray, at, tray, at, at
+    }
+}' > list
+"$PROGRAM" list run > out
+expect_figures old 768000 768000
+expect_figures new 96000 768000
+test "$(tail -n 1 out)" = 'Pour at least 9600000 µl into 4:T1.'
