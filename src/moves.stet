@@ -1,5 +1,6 @@
 // Combines transfers into moves of the eight-tip head, without making any of them out of turn.
-import ./worklist { Microliters, Row, Transfer, Well, delivered, is_in_turn, must_take_turns }
+import ./last_group { is_group_from }
+import ./worklist { Microliters, Row, Transfer, Tray, Well, delivered, is_in_turn, must_take_turns }
 
 // What a transfer asks of the head, apart from which tip to use. The head is rigid and has one
 // plunger, so only transfers with the same route can be made together.
@@ -119,6 +120,28 @@ pub spec fn are_combined(moves: [Move]) -> Bool {
   }
 }
 
+// No move before `first` draws from a last tray. In each of the others, a transfer from any other
+// tray is only there because it has to wait for one of those others.
+pub spec fn end_with_group(moves: [Move], first: Int, last_trays: [Tray]) -> Bool {
+  0 <= first <= moves.size and every at, move in moves, transfer in move.transfers {
+    if at < first {
+      not last_trays.has(transfer.from.tray)
+    } else {
+      last_trays.has(transfer.from.tray)
+        or any earlier in first..at { holds_up(moves[earlier], transfer) }
+    }
+  }
+}
+
+// The transfer went into the move at `place`, which may be a new one at the end.
+spec fn is_added_at(before: [Move], after: [Move], added: Transfer, place: Int) -> Bool {
+  0 <= place <= before.size
+    and after.size == max(before.size, place + 1)
+    and (every at in 0..before.size { at == place or after[at] == before[at] })
+    and after[place].transfers
+      == if place < before.size { before[place].transfers + [added] } else { [added] }
+}
+
 type Schedule {
   moves: List<Move> = [],
   positions: Map<Route, List<Size>> = Map(),  // of each route's moves, in rising order
@@ -206,6 +229,12 @@ fn Schedule.add(edit self, transfer: Transfer) {
       == moved(old @moves, from, to, line) + delivered([transfer], from, to, line)
   }
 
+  claim any place in 0..@moves.size {
+    is_added_at(old @moves, @moves, transfer, place) and every earlier, move in old @moves {
+      if holds_up(move, transfer) { earlier < place }
+    }
+  }
+
   at = @move_to_join(transfer) else @moves.size
   spec ready = max(
     until(@added_until, transfer.from),
@@ -252,18 +281,53 @@ pub fn combine(transfers: [Transfer]) -> List<Move> {
     moved(result, from, to, line) == delivered(transfers, from, to, line)
   }
 
+  claim every last_trays: List<Tray>, start: Int {
+    if is_group_from(transfers, start, last_trays) {
+      any first in 0..=result.size { end_with_group(result, first, last_trays) }
+    }
+  }
+
   var schedule = Schedule {}
-  for transfer in transfers { schedule.add(transfer) }
+  spec var counts: [Int] = [0]  // how many moves there were before each transfer was added
+  for at, transfer in transfers {
+    invariant counts.size == at + 1 and counts[at] == schedule.moves.size
+    invariant every last_trays: List<Tray>, start: Int {
+      if is_group_from(transfers, start, last_trays) {
+        keep_groups_apart(
+          schedule.moves,
+          counts[min(start, at)],
+          transfers[min(start, at)..at],
+          last_trays,
+        )
+      }
+    }
+
+    spec before = schedule.moves
+    schedule.add(transfer)
+    spec counts = counts + [schedule.moves.size]
+    prove every last_trays: List<Tray>, start: Int {
+      if start <= at and is_group_from(transfers, start, last_trays) {
+        keep_groups_apart(schedule.moves, counts[start], transfers[start..at + 1], last_trays)
+      }
+    } by {
+      group_stays_last(
+        before,
+        schedule.moves,
+        counts[start],
+        transfers[start..at],
+        transfer,
+        last_trays,
+      )
+    }
+  }
+
   schedule.moves
 }
 
 // Adding a transfer at the first place that it can go leaves the moves combined.
 proof fn stay_combined(before: [Move], after: [Move], added: Transfer, place: Int) {
   require are_combined(before)
-  require 0 <= place <= before.size and after.size == max(before.size, place + 1)
-  require every at in 0..before.size { at == place or after[at] == before[at] }
-  require after[place].transfers
-    == if place < before.size { before[place].transfers + [added] } else { [added] }
+  require is_added_at(before, after, added, place)
   require every earlier in 0..place {
     if lines_up_with(added, before[earlier]) {
       any at in earlier..place { holds_up(before[at], added) }
@@ -271,4 +335,38 @@ proof fn stay_combined(before: [Move], after: [Move], added: Transfer, place: In
   }
 
   claim are_combined(after)
+}
+
+// The moves from `first` on have all of the last group so far.
+spec fn keep_groups_apart(
+  moves: [Move],
+  first: Int,
+  group: [Transfer],
+  last_trays: [Tray],
+) -> Bool {
+  end_with_group(moves, first, last_trays) and every held in group {
+    any at in first..moves.size { moves[at].transfers.has(held) }
+  }
+}
+
+// A transfer of the last group can't join a move before `first`. It either draws from a tray that
+// none of those do, or has to wait for a later one.
+proof fn group_stays_last(
+  before: [Move],
+  after: [Move],
+  first: Int,
+  group: [Transfer],
+  added: Transfer,
+  last_trays: [Tray],
+) {
+  require keep_groups_apart(before, first, group, last_trays)
+  require last_trays.has(added.from.tray)
+    or any held in group { must_take_turns(held, added) and held.line <= added.line }
+  require any place in 0..after.size {
+    is_added_at(before, after, added, place) and every earlier, move in before {
+      if holds_up(move, added) { earlier < place }
+    }
+  }
+
+  claim keep_groups_apart(after, first, group + [added], last_trays)
 }

@@ -1,6 +1,6 @@
 // Turns a worklist into what the robot will do. The rules of NOTES.md are claimed here.
 import ./last_group { put_last }
-import ./moves { Move, additions_wait, are_combined, combine, draws_wait, moved }
+import ./moves { Move, additions_wait, are_combined, combine, draws_wait, end_with_group, moved }
 import ./rounds
 import ./tips { has_no_carryover, may_keep_tips }
 import ./volumes { tip_capacity }
@@ -26,6 +26,7 @@ pub type Plan {
 fn plan_for(transfers: [Transfer], empty_trays: [Tray], last_trays: [Tray]) -> Plan {
   proved require is_in_turn(transfers)
   claim result.empty_trays == empty_trays
+  claim any first in 0..=result.moves.size { end_with_group(result.moves, first, last_trays) }
   claim every from: Well?, to: Well?, line: Int {
     moved(result.moves, from, to, line) == delivered(transfers, from, to, line)
   }
@@ -52,6 +53,11 @@ pub fn Plan.new(worklist: Worklist) -> Plan {
   // lines by which the claims above order the transfers are really the worklist's.
   claim every from: Well?, to: Well?, line: Int {
     moved(result.moves, from, to, line) == delivered(worklist.transfers, from, to, line)
+  }
+
+  // Nothing follows a move from a last tray but more of those, and what has to wait for them.
+  claim any first in 0..=result.moves.size {
+    end_with_group(result.moves, first, worklist.last_trays)
   }
 
   // Neither order would take fewer moves.
