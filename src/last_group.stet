@@ -36,8 +36,6 @@ pub fn put_last(take transfers: List<Transfer>, last_trays: [Tray]) -> List<Tran
         and targets.has(well) == any held in group { held.to == well }
     }
 
-    invariant is_group_from(group, 0, last_trays)
-    invariant every other in rest { not last_trays.has(other.from.tray) }
     invariant every done in rest { transfers[..at].has(done) }
     invariant every done in group { transfers[..at].has(done) }
     invariant if is_in_turn(transfers) {

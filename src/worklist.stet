@@ -272,9 +272,6 @@ pub fn Worklist.parse(text: Str) -> Worklist {
   lines = text.trim_prefix("\u{feff}").lines()
   for index, entry_text in lines {
     invariant is_reading_of(lines[..index], empty_trays, trough_trays, last_trays, transfers)
-    invariant every at, done in lines[..index], transfer in transfers, tray: Tray {
-      if declares(done, tray) { at + 1 < transfer.line }
-    }
 
     line = index + 1
     entry = parse_entry(entry_text, line) catch problem { fail BadLine { line, problem } }

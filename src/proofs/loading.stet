@@ -66,6 +66,7 @@ proof fn is_enough_by_move(moves: [Move], trough: Well, amount: Int, at: Int, li
   if any done in 0..=at, draw in moves[done].transfers {
     draw.from == trough and draw.line == line
   } {
+    // These moves draw no more than the list does by this line, and follow the additions before it.
     counts_no_more(moves, trough, none, (at + 1, line), (moves.size, line))
     counts_no_more(moves, none, trough, (moves.size, line - 1), (at, Int.max_value()))
   } else {
