@@ -42,10 +42,24 @@ A trough counts as one well, except that additions to it don't wait for each oth
 
 That's the most by which draws from the trough ever exceed additions to it. **It allows nothing for liquid that the tips can't reach,** so add your trough's dead volume. The run file doesn't say which trays hold troughs, so set the trays out as the worklist says.
 
+## Adding a reagent last
+A `last` line holds back the transfers from one tray, such as the substrate that starts an assay, until those from the other trays are made.
+
+    troughs 1
+    troughs 4
+    last 4            # This comes before the first transfer too. Repeat it to name more trays.
+    1:T1 -> 3:A1 40   # buffer
+    2:A1 -> 3:A1 10   # sample
+    4:T1 -> 3:A1 50   # substrate
+
+With a whole tray listed like that, well by well, the substrate goes in on moves 25 to 36. It goes by the source alone, so a transfer into tray 4 is an ordinary one.
+
+**Each well still gets its draws and additions in the order listed.** So if you list a draw from 3:A1 or another addition to it after its substrate, that's held back too, along with whatever has to wait for it. Those may then fall between the substrate's moves, and the report doesn't say so. List a well's substrate after everything that should go in before it.
+
 ## What's proved
 A trough counts as one well throughout.
 
-**Reading** (src/worklist.stet). A worklist that's accepted gives just the empty trays, trays of troughs and transfers that its lines spell out. No transfer is lost, repeated or out of order, and none draws more than a well that started empty holds by then. No tray is declared after a transfer, and troughs are named on the trays declared to hold them and wells on the rest. A line that's well formed is never called malformed.
+**Reading** (src/worklist.stet). A worklist that's accepted gives just the empty trays, trays of troughs, last trays and transfers that its lines spell out. No transfer is lost, repeated or out of order, and none draws more than a well that started empty holds by then. No tray is declared after a transfer, and troughs are named on the trays declared to hold them and wells on the rest. A line that's well formed is never called malformed.
 
 **The run file** (src/rules.stet). For every worklist, the robot accepts the bytes that are packed, and as it follows them:
 - Each well receives exactly the microliters that were asked for from each source.
@@ -56,9 +70,10 @@ A trough counts as one well throughout.
 **The moves** (src/plan.stet). The bytes make the planned moves in order (src/run_file.stet). Each has just the tips over its sources' rows, or from a trough the first tip and others spaced as its targets are. At a trough the lowest-numbered tip is in row A. In those moves:
 - No well is drawn from until its earlier additions are complete, and none is added to until its earlier draws and additions are, except that additions to a trough don't wait for each other. "Earlier" goes by the worklist's lines, whichever plan is chosen.
 - A transfer is left out of an earlier move that it lines up with only if it has to wait for that move, or for one between the two. A part of a split volume counts as a transfer here. This may not give the fewest moves.
+- Once a move has drawn from a `last` tray, every later transfer is from such a tray, or has to wait for one that is, directly or through others.
 - A transfer between two troughs has a move to itself.
 - Tips are kept whenever the rule in NOTES.md allows it.
-- There are no more moves than either the plan as listed or the plan by round has. Each transfer's round is the one that NOTES.md defines (src/rounds.stet).
+- There are no more moves than either the plan as listed or the plan by round has, with the `last` lines applied to both. Each transfer's round is the one that NOTES.md defines (src/rounds.stet). If no `last` tray is drawn from, holding back changes neither order (src/last_group.stet).
 
 **Saving** (src/main.stet). The command saves nothing but the bytes that were packed for the worklist that you named, after they've passed the comparison with that same worklist, and only under the run file's name. It doesn't save if it finds an ordinary file there that has something in it and doesn't begin with `PRF1`.
 
@@ -75,7 +90,7 @@ The old reader follows both files, and is told which trays hold troughs. Each we
 ## What's only tested
 - All of the C code, and so that the old writer's file does what the worklist asks. src/robot.tests sets the reader beside the robot of the proofs, on good and bad files. test/sanitizers.sh runs the C under ASan and UBSan on 20,000 generated files, most of them damaged, and is skipped if the compiler has no sanitizers.
 - That a good worklist passes the comparison and does get saved, that passing means the same mixtures, and that a kept tip has touched no mixture but its source's. src/model.tests runs generated worklists against a model that mixes real liquid, and test/large.sh runs one of nearly a million transfers.
-- That the second plan goes in the order that NOTES.md gives, and which plan is chosen when their moves are equal. src/plan.tests compares the bytes, and each plan's moves and tips, with a slow model's.
+- That the second plan goes in the order that NOTES.md gives, that each plan keeps its order within the last group and within the rest, and which plan is chosen when their moves are equal. src/plan.tests compares the bytes, and each plan's moves and tips, with a slow model's.
 - That the parts of a split volume are even, and that a protocol in which each row keeps to its own wells takes no more moves for eight rows than for one.
 - That a comment can't hide lines that end with a lone CR or another of Unicode's line breaks, and which line and problem a refusal names.
-- The report, including how the amounts to pour are printed, that it stays out of the run file, that an empty file or an earlier run file does get replaced, the exit codes, and saving all or nothing.
+- The report, including how the amounts to pour are printed, that a `last` line changes neither those nor the old writer's row, that it stays out of the run file, that an empty file or an earlier run file does get replaced, the exit codes, and saving all or nothing.
