@@ -54,7 +54,7 @@ A `last` line holds back the transfers from one tray, such as the substrate that
 
 With a whole tray listed like that, well by well, the substrate goes in on moves 25 to 36. It goes by the source alone, so a transfer into tray 4 is an ordinary one.
 
-**Each well still gets its draws and additions in the order listed.** So if you list a draw from 3:A1 or another addition to it after its substrate, that's held back too, along with whatever has to wait for it. Those may then fall between the substrate's moves, and the report doesn't say so. List a well's substrate after everything that should go in before it.
+**A transfer that has to wait for the substrate still does.** If you list a draw from 3:A1 or another addition to it after its substrate, that's held back too, along with whatever has to wait for it. Those may then fall between the substrate's moves, and the report doesn't say so. List a well's substrate after everything that should go in before it.
 
 ## What's proved
 A trough counts as one well throughout.
