@@ -59,28 +59,35 @@ With a whole tray listed like that, well by well, the substrate goes in on moves
 ## What's proved
 A trough counts as one well throughout.
 
-**Reading** (src/worklist.stet). A worklist that's accepted gives just the empty trays, trays of troughs, last trays and transfers that its lines spell out. No transfer is lost, repeated or out of order, and none draws more than a well that started empty holds by then. No tray is declared after a transfer, and troughs are named on the trays declared to hold them and wells on the rest. A line that's well formed is never called malformed.
+**Reading** (src/worklist.stet). In a worklist that's accepted:
+- The transfers and the `empty`, `troughs` and `last` trays are just those that its lines spell out. No transfer is lost, repeated or out of order.
+- No transfer draws more than a well that started empty holds by then.
+- No tray is declared after a transfer. Troughs are named only on trays declared to hold them, and wells only on the rest.
 
-**The run file** (src/rules.stet). For every worklist, the robot accepts the bytes that are packed, and as it follows them:
+A line that's well formed is never called malformed.
+
+**The run file** (src/rules.stet, src/loading.stet). For every worklist, the robot accepts the run file, and as it follows it:
 - Each well receives exactly the microliters that were asked for from each source.
-- A tip enters a source only if it has touched nothing but that well, and liquid that came from it alone since it was last added to.
+- A used tip only goes back into the source that it came from, and only if it has touched no liquid but what that source holds now.
 - No tip holds more than 200 µl.
-- With the amounts that were worked out for the report poured, no draw finds too little in a trough, and no smaller amount would do. Each is the most by which the list's draws exceed its additions, and a trough that starts empty needs none (src/loading.stet).
+- The amount worked out for each trough is just enough: no draw finds too little, and no smaller amount would do. It's the most by which the list's draws ever exceed its additions. A trough that starts empty needs none.
 
-**The moves** (src/plan.stet). The bytes make the planned moves in order (src/run_file.stet). Each has just the tips over its sources' rows, or from a trough the first tip and others spaced as its targets are. At a trough the lowest-numbered tip is in row A. In those moves:
-- No well is drawn from until its earlier additions are complete, and none is added to until its earlier draws and additions are, except that additions to a trough don't wait for each other. "Earlier" goes by the worklist's lines, whichever plan is chosen.
-- A transfer is left out of an earlier move that it lines up with only if it has to wait for that move, or for one between the two. A part of a split volume counts as a transfer here. This may not give the fewest moves.
-- Once a move has drawn from a `last` tray, every later transfer is from such a tray, or has to wait for one that is, directly or through others.
+**The moves** (src/plan.stet, src/run_file.stet). The run file makes the planned moves in order, and in those moves:
+- The tips that are mounted are just those over the source wells. From a trough, they're the head's first tip and others spaced as the targets are. At a trough, the lowest-numbered tip goes in row A.
+- No well is drawn from until the additions listed earlier are complete. None is added to until the draws and additions listed earlier are, except that additions to a trough don't wait for each other.
+- A transfer, or a part of a split one, joins an earlier move that it lines up with unless it has to wait for that move or a later one. This may not give the fewest moves.
+- Once a move has drawn from a `last` tray, every later transfer is from such a tray, or has to wait for one that is, directly or through others. So the substrate may still go in early, or be spread out, if other steps for its wells are listed after it.
 - A transfer between two troughs has a move to itself.
 - Tips are kept whenever the rule in NOTES.md allows it.
-- There are no more moves than either the plan as listed or the plan by round has, with the `last` lines applied to both. Each transfer's round is the one that NOTES.md defines (src/rounds.stet). If no `last` tray is drawn from, holding back changes neither order (src/last_group.stet).
+- Neither of the command's two plans has fewer moves than the one that it keeps. One plan follows the list, and the other goes by the rounds that NOTES.md defines. Each transfer's round is proved to be right (src/rounds.stet), but the order within each plan is only tested.
 
-**Saving** (src/main.stet). The command saves nothing but the bytes that were packed for the worklist that you named, after they've passed the comparison with that same worklist, and only under the run file's name. It doesn't save if it finds an ordinary file there that has something in it and doesn't begin with `PRF1`.
+**Saving** (src/main.stet). The command saves nothing but the run file for the worklist that you named, only under the name that you gave, and only after it has passed the comparison with that worklist. It doesn't save if it finds an ordinary file there that has something in it and doesn't begin with `PRF1`.
 
 ### Where the proofs stop
 - "The robot" is src/robot.stet, which restates legacy/runfile.h. It's tested against the C reader, but not against an instrument, and it relies on the facts about the robot in NOTES.md.
 - What a line means is stated in src/notation.stet, which relies on Stet's library to find lines, words and digits.
 - A tray that the worklist calls empty, or says holds troughs, is taken to be so.
+- Nothing checks that a well or trough has room for what's added, or that a well that didn't start empty holds enough for its draws.
 - The file in the run file's place is looked at just before the save. One that another program writes there between the two would still be replaced.
 - The claims are about runs that finish. They don't rule out a crash, such as from running out of memory.
 
