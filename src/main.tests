@@ -296,6 +296,40 @@ test "tips are kept between the moves from a last tray" with scenarios {
   })
 }
 
+// The tray that each move of the saved file draws from.
+fn saved_source_trays() -> List<u8> {
+  file = read_file_bytes("run") else panic("the run file is there")
+  var trays = List<u8>(), at = 4
+  while file[at] != 0 {
+    if file[at] == 3 { trays.push(file[at + 1]) }
+    at += [1, 2, 2, 5, 3, 1][file[at]]
+  }
+
+  trays
+}
+
+// Buffer, sample, substrate and stop solution for one well of tray 3.
+fn stopped_assay(well: Str) -> Text {
+  "1:T1 -> 3:{well} 40, 2:{well} -> 3:{well} 10, 4:T1 -> 3:{well} 50, 1:T2 -> 3:{well} 25"
+}
+
+test "a stop solution goes in after all of the substrate" with scenarios {
+  lines = ["A1", "B1", "A2", "B2"].map(well => stopped_assay(well))
+  with_tool(() => {
+    expect report_on("troughs 1, troughs 4, last 4, {lines.join(",")}") == """
+      writer  moves  tips  largest draw  bytes
+      old        16    16         50 µl    185
+      new         8    16         50 µl     97
+      Both writers fill 4 wells in the same way.
+      Pour at least 160 µl into 1:T1.
+      Pour at least 100 µl into 1:T2.
+      Pour at least 200 µl into 4:T1.
+
+      """
+    expect saved_source_trays() == [1, 1, 2, 2, 4, 4, 1, 1]
+  })
+}
+
 test "a run that's refused leaves both files as they were" with scenarios {
   with_tool(() => {
     write_file("bad", "1:A1 -> 2:A1 5\n1:A1 -> 1:A1 5\n")

@@ -76,6 +76,17 @@ test "a tray's substrate goes in on moves 25 to 36, though it's listed well by w
     == List.filled(24, false) + List.filled(12, true)
 }
 
+test "a tray's substrate stays together, though each well's stop solution is listed after it" {
+  wells = List.filled_by(96, at => "{Char("ABCDEFGH"[at % 8])}{at / 8 + 1}")
+  lines = wells.map(at => {
+    "1:T1 -> 3:{at} 40, 2:{at} -> 3:{at} 10, 4:T1 -> 3:{at} 50, 1:T2 -> 3:{at} 25"
+  })
+
+  plan = Plan(parsed("troughs 1, troughs 4, last 4, {lines.join(",")}"))
+  expect plan.moves[24..].map(move => "{move.transfers[0].from}")
+    == List<Text>.filled(12, "4:T1") + List<Text>.filled(12, "1:T2")
+}
+
 test "rounds are counted over the whole list, and not within the last group" {
   // Line 4 waits for line 3, so it's in round 2, and follows the group's higher columns.
   lines = "2:A1 -> 3:A1 9, 1:A1 -> 3:A1 5, 1:A2 -> 3:A2 6, 1:A3 -> 3:A3 7, 1:A2 -> 3:A4 8"
