@@ -1,4 +1,5 @@
 // Turns a worklist into what the robot will do. The rules of NOTES.md are claimed here.
+import ./interruption { is_interrupted }
 import ./last_group { put_last }
 import ./moves { Move, additions_wait, are_combined, combine, draws_wait, end_with_group, moved }
 import ./rounds
@@ -45,6 +46,18 @@ fn Plan.tip_count(self) -> Int {
   count
 }
 
+// The other plan has no fewer moves, or with as many no fewer tips. With as many of both, it's
+// interrupted if this one is.
+spec fn is_no_worse(plan: Plan, other: Plan, last_trays: [Tray]) -> Bool {
+  plan.moves.size <= other.moves.size
+    and if plan.moves.size == other.moves.size {
+      plan.tip_count() <= other.tip_count()
+        and if plan.tip_count() == other.tip_count() and is_interrupted(plan.moves, last_trays) {
+          is_interrupted(other.moves, last_trays)
+        }
+    }
+}
+
 // Takes the transfers by round if that saves moves, or else tips, and otherwise as listed.
 pub fn Plan.new(worklist: Worklist) -> Plan {
   claim result.empty_trays == worklist.empty_trays
@@ -67,6 +80,18 @@ pub fn Plan.new(worklist: Worklist) -> Plan {
     <= combine(
       put_last(volumes.split(rounds.by_round(worklist.transfers)), worklist.last_trays)
     ).size
+
+  // Nor would either save tips, or keep the last trays' moves together at no cost.
+  claim is_no_worse(
+    result,
+    plan_for(worklist.transfers, worklist.empty_trays, worklist.last_trays),
+    worklist.last_trays,
+  )
+  claim is_no_worse(
+    result,
+    plan_for(rounds.by_round(worklist.transfers), worklist.empty_trays, worklist.last_trays),
+    worklist.last_trays,
+  )
 
   as_listed = plan_for(worklist.transfers, worklist.empty_trays, worklist.last_trays)
   by_round =

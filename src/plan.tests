@@ -214,6 +214,15 @@ fn slow_tip_changes(moves: [List<Transfer>], empty_trays: [Tray]) -> List<Bool> 
   })
 }
 
+fn is_slowly_interrupted(order: [Transfer], last_trays: [Tray]) -> Bool {
+  are_last = slowly_combined(order).map(move => last_trays.has(move[0].from.tray))
+  List
+    .filled_by(are_last.size, at => {
+      not are_last[at] and are_last[..at].has(true) and are_last[at..].has(true)
+    })
+    .has(true)
+}
+
 fn lines_for(transfers: [Transfer]) -> Text {
   transfers.map(it => "{it.from} -> {it.to} {it.microliters}").join(",")
 }
@@ -272,8 +281,15 @@ test "the run file is the better of the list's own and the one for sorting it by
   as_listed = run_file.encode(listed_plan("{start}, {lines_for(listed_order)}"))
   sorted = run_file.encode(listed_plan("{start}, {lines_for(round_order)}"))
   (first, second) = (Legacy.read(as_listed, trough_trays), Legacy.read(sorted, trough_trays))
-  is_better =
-    second.moves < first.moves or (second.moves == first.moves and second.tips < first.tips)
+  is_better = if second.moves != first.moves {
+    second.moves < first.moves
+  } else if second.tips != first.tips {
+    second.tips < first.tips
+  } else {
+    is_slowly_interrupted(listed_order, last_trays)
+      and not is_slowly_interrupted(round_order, last_trays)
+  }
+
   expect run_file.encode(Plan(parsed(lines))) == if is_better { sorted } else { as_listed }
   if trough_trays.is_empty() { expect second.portions == first.portions }
   for file in [as_listed, sorted] { _ = compare(parsed(lines), file) }
