@@ -33,7 +33,8 @@ The rest are about the program.
 - A worklist has two plans. One takes the transfers as listed. The other takes them by round, and within a round by the source's tray, column and row, and then as listed. In both, each transfer joins the first move that it can.
 - The *last group* is the transfers from the trays that `last` lines name, and every transfer that waits for one in the group. Both plans take it after the rest, and keep their own order within it and within the rest. Rounds are still counted over the whole list as written.
 - `last` goes by a transfer's source, whether that's a well or a trough. Several trays make one group, whatever the order of their lines, and one that's never drawn from changes nothing.
-- The run file has the plan with fewer moves, or else the one with fewer tips, or else the one as listed. The old writer always follows the list.
+- A plan is *interrupted* if a move from a tray that no `last` line names falls between two moves from `last` trays.
+- The run file has the plan with fewer moves, or else the one with fewer tips, or else the one that isn't interrupted if just one is, or else the one as listed. The old writer always follows the list.
 - Draws from one well may change order if nothing is added to it between them.
 - Transfers line up if they have the same volume, the same source column and the same target column, and shift by the same number of rows. Gaps are allowed.
 - Transfers from one trough line up if they have the same volume, and their targets are different wells of one column. Those into one trough do if they have the same volume, and their sources are different wells of one column. One between two troughs is never combined, even with its own parts.

@@ -21,7 +21,7 @@ A worklist has one transfer on each line, in the order that you'd make them by h
     empty 2           # Tray 2 starts empty, so the tips that fill it may be kept.
     1:A1 -> 2:B3 50   # 50 µl from well A1 of tray 1 to well B3 of tray 2
 
-Transfers that don't depend on each other may run out of their listed order. The command plans them both as listed and by what depends on what, and keeps the plan with fewer moves, or else fewer tips. That may still not be the shortest possible.
+Transfers that don't depend on each other may run out of their listed order. The command plans them both as listed and by what depends on what, and keeps the plan with fewer moves, or else fewer tips, or else the one that keeps the moves from `last` trays together. That may still not be the shortest possible.
 
 Trays are 1 to 255, wells are A1 to H12, and volumes are 1 to 65535 whole microliters. legacy/runfile.h describes the run file, and NOTES.md has the facts about the robot and the rules for planning.
 

@@ -13,3 +13,18 @@ pub spec fn is_interrupted(moves: [Move], last_trays: [Tray]) -> Bool {
       and draws_from(moves[later], last_trays)
   }
 }
+
+// The first and the final move from a last tray, counted from 1, and how many of the moves between
+// them are from other trays.
+pub data Interruption { first_move: Int, final_move: Int, other_moves: Int }
+
+pub fn find_interruption(moves: [Move], last_trays: [Tray]) -> Interruption? {
+  claim (result is not none) == is_interrupted(moves, last_trays)
+
+  are_last = moves.map(move => last_trays.has(move.transfers[0].from.tray))
+  first = try are_last.find_where(is_last => is_last)
+  final = try are_last.find_last_where(is_last => is_last)
+  other_moves = are_last[first..final].count(is_last => not is_last)
+  if other_moves == 0 { return none }
+  Interruption { first_move: first + 1, final_move: final + 1, other_moves }
+}

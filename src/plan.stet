@@ -1,5 +1,5 @@
 // Turns a worklist into what the robot will do. The rules of NOTES.md are claimed here.
-import ./interruption { is_interrupted }
+import ./interruption { Interruption, find_interruption, is_interrupted }
 import ./last_group { put_last }
 import ./moves { Move, additions_wait, are_combined, combine, draws_wait, end_with_group, moved }
 import ./rounds
@@ -10,7 +10,8 @@ import ./worklist { Transfer, Tray, Well, Worklist, delivered, is_in_turn }
 pub type Plan {
   pub readonly empty_trays: List<Tray>,
   pub readonly moves: List<Move>,
-  pub readonly tip_changes: List<Bool>,  // whether each move begins with new tips
+  pub readonly tip_changes: List<Bool>,      // whether each move begins with new tips
+  pub readonly interruption: Interruption?,  // of the moves from last trays
 }
   claim draws_wait(@moves)
   claim additions_wait(@moves)
@@ -28,13 +29,14 @@ fn plan_for(transfers: [Transfer], empty_trays: [Tray], last_trays: [Tray]) -> P
   proved require is_in_turn(transfers)
   claim result.empty_trays == empty_trays
   claim any first in 0..=result.moves.size { end_with_group(result.moves, first, last_trays) }
+  claim (result.interruption is not none) == is_interrupted(result.moves, last_trays)
   claim every from: Well?, to: Well?, line: Int {
     moved(result.moves, from, to, line) == delivered(transfers, from, to, line)
   }
 
   moves = combine(put_last(volumes.split(transfers), last_trays))
   tip_changes = tips.changes(moves, empty_trays)
-  Plan { empty_trays, moves, tip_changes }
+  Plan { empty_trays, moves, tip_changes, interruption: find_interruption(moves, last_trays) }
 }
 
 fn Plan.tip_count(self) -> Int {
@@ -45,6 +47,9 @@ fn Plan.tip_count(self) -> Int {
 
   count
 }
+
+// Moves count for most, then tips, and then whether the plan is interrupted.
+fn Plan.cost(self) -> (Int, Int, Bool) { (@moves.size, @tip_count(), @interruption is not none) }
 
 // The other plan has no fewer moves, or with as many no fewer tips. With as many of both, it's
 // interrupted if this one is.
@@ -58,7 +63,7 @@ spec fn is_no_worse(plan: Plan, other: Plan, last_trays: [Tray]) -> Bool {
     }
 }
 
-// Takes the transfers by round if that saves moves, or else tips, and otherwise as listed.
+// Takes the transfers by round if that costs less, and otherwise as listed.
 pub fn Plan.new(worklist: Worklist) -> Plan {
   claim result.empty_trays == worklist.empty_trays
 
@@ -96,9 +101,5 @@ pub fn Plan.new(worklist: Worklist) -> Plan {
   as_listed = plan_for(worklist.transfers, worklist.empty_trays, worklist.last_trays)
   by_round =
     plan_for(rounds.by_round(worklist.transfers), worklist.empty_trays, worklist.last_trays)
-  if (by_round.moves.size, by_round.tip_count()) < (as_listed.moves.size, as_listed.tip_count()) {
-    by_round
-  } else {
-    as_listed
-  }
+  if by_round.cost() < as_listed.cost() { by_round } else { as_listed }
 }
