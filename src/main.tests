@@ -330,6 +330,70 @@ test "a stop solution goes in after all of the substrate" with scenarios {
   })
 }
 
+test "a stop solution that still falls among the substrate gets a warning" with scenarios {
+  blank = "1:T1 -> 3:A3 40, 4:T1 -> 3:A3 50, 1:T2 -> 3:A3 25"  // It has no sample.
+  lines = "{stopped_assay("A1")}, {stopped_assay("A2")}, {blank}"
+  with_tool(() => {
+    expect report_on("troughs 1, troughs 4, last 4, {lines}") == """
+      writer  moves  tips  largest draw  bytes
+      old        11    11         50 µl    130
+      new        11    11         50 µl    130
+      Both writers fill 3 wells in the same way.
+      Pour at least 120 µl into 1:T1.
+      Pour at least 75 µl into 1:T2.
+      Pour at least 150 µl into 4:T1.
+      Warning: last trays are drawn from on moves 6 to 10, and other trays on 2 of those.
+
+      """
+  })
+}
+
+// The substrate is in the same tray as the buffer.
+fn shared_assay(wells: [Str], microliters: Int) -> Text {
+  lines = wells.map(well => {
+    "1:T1 -> 3:{well} 40, 2:{well} -> 3:{well} 10, 1:T2 -> 3:{well} {microliters}"
+  })
+
+  "troughs 1, last 1, {lines.join(",")}"
+}
+
+test "a substrate that shares the buffer's tray gets a warning" with scenarios {
+  wells = List.filled_by(96, at => "{Char("ABCDEFGH"[at % 8])}{at / 8 + 1}")
+  with_tool(() => {
+    expect report_on(shared_assay(wells.map(well => well[..]), 50)).lines().last()
+      == "Warning: last trays are drawn from on moves 1 to 36, and other trays on 12 of those."
+  })
+}
+
+test "the warning counts each part of a split volume as a move" with scenarios {
+  with_tool(() => {
+    expect report_on(shared_assay(["A1", "B1", "A2", "B2"], 250)) == """
+      writer  moves  tips  largest draw  bytes
+      old        12    12        250 µl    141
+      new         8    16        125 µl     97
+      Both writers fill 4 wells in the same way.
+      Pour at least 160 µl into 1:T1.
+      Pour at least 1000 µl into 1:T2.
+      Warning: last trays are drawn from on moves 1 to 8, and other trays on 2 of those.
+
+      """
+  })
+}
+
+test "a plan with fewer tips is kept even if it's interrupted, with a warning" with scenarios {
+  lines = "4:A1 -> 3:A1 20, 4:A2 -> 3:A1 20, 4:A1 -> 3:A2 20, 1:A1 -> 3:A2 20"
+  with_tool(() => {
+    expect report_on("empty 3, last 4, {lines}") == """
+      writer  moves  tips  largest draw  bytes
+      old         4     4         20 µl     55
+      new         4     3         20 µl     52
+      Both writers fill 2 wells in the same way.
+      Warning: last trays are drawn from on moves 1 to 4, and other trays on 1 of those.
+
+      """
+  })
+}
+
 test "a run that's refused leaves both files as they were" with scenarios {
   with_tool(() => {
     write_file("bad", "1:A1 -> 2:A1 5\n1:A1 -> 1:A1 5\n")
