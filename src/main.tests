@@ -1,5 +1,6 @@
 // These tests run the real main, and the real C code, on a simulated machine.
 import file_details
+import random
 import server/scenarios {
   CommandResult, check_all_or_nothing, check_concurrent, read_file, read_file_bytes, run_command,
   start_command, write_file,
@@ -392,6 +393,41 @@ test "a plan with fewer tips is kept even if it's interrupted, with a warning" w
 
       """
   })
+}
+
+// Uses so few wells that transfers often wait for each other, or share a move. Tray 1 has troughs.
+fn random_line(edit rng: random.Rng) -> Text {
+  row = Char("AB"[rng.below(2)])
+  from = ["1:T1", "1:T2", "2:{row}1", "3:{row}1", "4:{row}1"][rng.below(5)]
+  to = ["1:T3", "3:{row}1", "3:{row}2", "3:{row}2"][rng.below(4)]
+  "{from} -> {if to == from { "5:A1" } else { to[..] }} {[50, 50, 450][rng.below(3)]}"
+}
+
+test "the report ends with a warning just if the saved file is interrupted, and it's true" (
+  seed: u64,
+) with scenarios {
+  var rng = random.new(seed)
+  with_tool(
+    () => for _ in 0..10 {
+      last_trays = [u8(1), 2, 3, 4].filter(_ => rng.below(2) == 0)
+      lines = last_trays.map(tray => "last {tray}")
+        + List.filled_by(1 + rng.below(12), _ => random_line(edit rng))
+      printed = report_on("troughs 1, {lines.join(",")}", ["", "--wells"][rng.below(2)])
+
+      var numbers = List<Int>()  // of the moves from last trays
+      for at, tray in saved_source_trays() {
+        if last_trays.has(tray) { numbers.push(at + 1) }
+      }
+
+      if numbers is [first, .., final] and final - first + 1 > numbers.size {
+        others = "other trays on {final - first + 1 - numbers.size} of those"
+        expect printed.cut_text("\nWarning: ").1
+          == "last trays are drawn from on moves {first} to {final}, and {others}.\n"
+      } else {
+        expect not printed.contains("Warning")
+      }
+    }
+  )
 }
 
 test "a run that's refused leaves both files as they were" with scenarios {
