@@ -1,7 +1,7 @@
 # Notes
 
 ## Open questions
-**What should happen when a transfer from another tray has to wait for one from a `last` tray?** With `last 4`, take `4:A1 -> 3:A1 50` and then `3:A1 -> 5:A1 20`, or a stop solution added to 3:A1 after its substrate. The ticket would make the second transfer first, which breaks rule 2 or 4. The rules win: that transfer goes in the last group too, and so does any that waits for it. The report doesn't mention it, since the ticket allows no new line. The other choices are to make that well's substrate early, which gives it a head start, or to refuse the list.
+None.
 
 ## Rules that must always hold
 1. Every well receives exactly the same whole microliters from each source under both writers.
@@ -15,6 +15,7 @@
 9. With the amounts in the report poured, no draw in the run file finds too little in a trough, and no smaller amount would do.
 10. A worklist without a `last` line gives the same report and bytes as it did before that line existed.
 11. A `last` line never changes the old writer's row of the report, or the amounts to pour.
+12. The warning is printed exactly when the saved run file is interrupted, and its numbers are true of that file.
 
 "Earlier" and "its turn" go by the order in which the worklist was written, whichever plan is chosen. A trough counts as one well in every rule and refusal, whichever rows the tips enter it in.
 
@@ -43,7 +44,7 @@ The rest are about the program.
 - Tips are kept only if the next move draws from exactly the same wells, and each well that they just dispensed into holds the same liquid as its source. That means that it started empty and has never received from another source, and that nothing has been added to its source since it first received from it. Otherwise all of them change, even between the parts of one transfer.
 - For a trough, "exactly the same wells" means the same trough with the same tips. A tip that dispenses into a trough touches everything in it, including what the other tips add in that move.
 - The comparison lets a trough's additions between two draws come in any order. A trough that's added to counts as one well filled, and `--wells` lists its sources in the order that the worklist first adds them.
-- The amount to pour into a trough is the most by which draws from it exceed additions to it, at any point in the list. The report ends with a line for each trough that needs any, by tray and then by number.
+- The amount to pour into a trough is the most by which draws from it exceed additions to it, at any point in the list. The report has a line for each trough that needs any, by tray and then by number.
 - A well that has been drained still counts as having traces of what it held.
 - A worklist is refused at its first malformed line. It's also refused for a transfer from a well to itself, an `empty`, `troughs` or `last` line after a transfer, or a draw of more than a well that started empty holds by then.
 - A well's name on a tray of troughs makes its line malformed, and so does a trough's name on a tray that no earlier line declared to hold troughs. `empty`, `troughs` and `last` lines each name just one tray. They may be repeated, and a tray may have any of them, in any order.

@@ -36,7 +36,7 @@ A tray can hold twelve troughs in place of wells. Each runs under all eight rows
     1:T1 -> 2:A1 150   # The troughs are 1:T1 to 1:T12.
     2:A1 -> 1:T12 150
 
-A trough counts as one well, except that additions to it don't wait for each other. The report ends with what to load:
+A trough counts as one well, except that additions to it don't wait for each other. The report says what to load:
 
     Pour at least 150 µl into 1:T1.
 
@@ -54,7 +54,17 @@ A `last` line holds back the transfers from one tray, such as the substrate that
 
 With a whole tray listed like that, well by well, the substrate goes in on moves 25 to 36. It goes by the source alone, so a transfer into tray 4 is an ordinary one.
 
-**A transfer that has to wait for the substrate still does.** If you list a draw from 3:A1 or another addition to it after its substrate, that's held back too, along with whatever has to wait for it. Those may then fall between the substrate's moves, and the report doesn't say so. List a well's substrate after everything that should go in before it.
+**A transfer that has to wait for the substrate still does.** If you list a draw from 3:A1 or another addition to it after its substrate, that's held back too, along with whatever has to wait for it. List a well's substrate after everything that should go in before it.
+
+A run is *interrupted* if a move from another tray falls between two moves from `last` trays. The file is still saved and the exit code is 0, but the report ends with a warning, after any amounts to pour:
+
+    Warning: last trays are drawn from on moves 1 to 36, and other trays on 12 of those.
+
+Those are the first and the final move that draw from a `last` tray, counted from 1 in the run file, and how many moves between them draw from other trays. To keep the substrate together:
+- **Give the substrate a tray of its own.** `last` names a whole tray, so a buffer beside the substrate is held back too, and so are the samples that wait for that buffer.
+- **List later steps, such as a stop solution, after all of the substrate,** and not well by well.
+
+The warning goes by trays, so it isn't given if two reagents from `last` trays take turns.
 
 ## What's proved
 A trough counts as one well throughout.

@@ -95,7 +95,9 @@ fn may_replace(path: Path) -> Bool {
 fn run(options: Options) {
   (input, output) = (options.worklist.path(), options.run_file.path())
   worklist = read_worklist(input)
-  file = run_file.encode(Plan(worklist))
+  plan = Plan(worklist)
+  warning = report.warning(plan.interruption)
+  file = run_file.encode(plan)
   comparison = compare(worklist, file) catch e {
     fail Failure { cause: :mismatch, message: "the run file wasn't saved, because {e}" }
   }
@@ -126,7 +128,7 @@ fn run(options: Options) {
 
   listing = if options.wells { report.by_well(comparison) + "\n" } else { "" }
   to_pour = report.to_pour(loading.amounts_to_pour(worklist.transfers))
-  io.write_stdout(listing + report.summary(comparison) + to_pour) catch e {
+  io.write_stdout(listing + report.summary(comparison) + to_pour + warning) catch e {
     fail Failure {
       cause: :lost_output,
       message: "the run file was saved, but the report was lost: {e}",

@@ -1,6 +1,7 @@
-// Shows what the old reader found in the two files, and what to load.
+// Shows what the old reader found in the two files, what to load, and whether `last` has worked.
 import unicode
 import ./comparison { Comparison, Version }
+import ./interruption { Interruption }
 import ./legacy { Tally }
 import ./worklist { Well }
 
@@ -24,6 +25,12 @@ pub fn summary(comparison: Comparison) -> Text {
 pub fn to_pour(amounts: Map<Well, Int>) -> Text {
   troughs = amounts.keys().sorted_by(trough => (trough.tray, trough.column))
   troughs.map(trough => "Pour at least {amounts[trough]} µl into {trough}.\n").join("")
+}
+
+pub fn warning(interruption: Interruption?) -> Text {
+  Interruption { first_move, final_move, other_moves } = interruption else return ""
+  "Warning: last trays are drawn from on moves {first_move} to {final_move}, "
+    + "and other trays on {other_moves} of those.\n"
 }
 
 // The microliters for each well and source, in the reader's order.

@@ -85,4 +85,9 @@ awk 'BEGIN {
 "$PROGRAM" list run > out
 expect_figures old 768000 768000
 expect_figures new 96000 768000
-test "$(tail -n 1 out)" = 'Pour at least 9600000 µl into 4:T1.'
+test "$(tail -n 2 out | head -n 1)" = 'Pour at least 9600000 µl into 4:T1.'
+
+# Only the first pass's buffer and samples come before the 24,000 moves of substrate, and only one
+# draw comes after them.
+test "$(tail -n 1 out)" = \
+  'Warning: last trays are drawn from on moves 6001 to 95999, and other trays on 65999 of those.'
