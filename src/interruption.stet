@@ -2,7 +2,7 @@
 import ./moves { Move }
 import ./worklist { Tray }
 
-spec fn draws_from(move: Move, trays: [Tray]) -> Bool {
+pub spec fn draws_from(move: Move, trays: [Tray]) -> Bool {
   any transfer in move.transfers { trays.has(transfer.from.tray) }
 }
 
@@ -18,8 +18,20 @@ pub spec fn is_interrupted(moves: [Move], last_trays: [Tray]) -> Bool {
 // them are from other trays.
 pub data Interruption { first_move: Int, final_move: Int, other_moves: Int }
 
+pub spec fn describes(found: Interruption, moves: [Move], last_trays: [Tray]) -> Bool {
+  (first, final) = (found.first_move - 1, found.final_move - 1)
+  0 <= first <= final < moves.size
+    and draws_from(moves[first], last_trays)
+    and draws_from(moves[final], last_trays)
+    and (every at, move in moves {
+      if draws_from(move, last_trays) { first <= at <= final }
+    })
+    and found.other_moves == moves[first..final].count(move => not draws_from(move, last_trays))
+}
+
 pub fn find_interruption(moves: [Move], last_trays: [Tray]) -> Interruption? {
   claim (result is not none) == is_interrupted(moves, last_trays)
+  claim if result is some(found) { describes(found, moves, last_trays) }
 
   are_last = moves.map(move => last_trays.has(move.transfers[0].from.tray))
   first = try are_last.find_where(is_last => is_last)

@@ -1,5 +1,5 @@
 // Turns a worklist into what the robot will do. The rules of NOTES.md are claimed here.
-import ./interruption { Interruption, find_interruption, is_interrupted }
+import ./interruption { Interruption, describes, find_interruption, is_interrupted }
 import ./last_group { put_last }
 import ./moves { Move, additions_wait, are_combined, combine, draws_wait, end_with_group, moved }
 import ./rounds
@@ -30,6 +30,7 @@ fn plan_for(transfers: [Transfer], empty_trays: [Tray], last_trays: [Tray]) -> P
   claim result.empty_trays == empty_trays
   claim any first in 0..=result.moves.size { end_with_group(result.moves, first, last_trays) }
   claim (result.interruption is not none) == is_interrupted(result.moves, last_trays)
+  claim if result.interruption is some(found) { describes(found, result.moves, last_trays) }
   claim every from: Well?, to: Well?, line: Int {
     moved(result.moves, from, to, line) == delivered(transfers, from, to, line)
   }
@@ -76,6 +77,11 @@ pub fn Plan.new(worklist: Worklist) -> Plan {
   // Nothing follows a move from a last tray but more of those, and what has to wait for them.
   claim any first in 0..=result.moves.size {
     end_with_group(result.moves, first, worklist.last_trays)
+  }
+
+  claim (result.interruption is not none) == is_interrupted(result.moves, worklist.last_trays)
+  claim if result.interruption is some(found) {
+    describes(found, result.moves, worklist.last_trays)
   }
 
   // Neither order would take fewer moves.

@@ -1,5 +1,7 @@
-// The rules about what wells receive and what tips touch, from a worklist all the way to the bytes.
-// They're said of the robot's own tips, so they don't depend on how a plan numbers them.
+// The rules about what wells receive, what tips touch and what the report says, from a worklist all
+// the way to the bytes. They're said of the robot's own tips, so they don't depend on how a plan
+// numbers them.
+import ./interruption { Interruption, draws_from }
 import ./loading { amounts_suit_the_moves, amounts_to_pour, are_amounts_for, left_after }
 import ./moves { Move, additions_wait, are_moves_for, draws_wait, moved }
 import ./plan { Plan }
@@ -83,6 +85,51 @@ spec fn is_just_enough(amount: Int, trips: [Trip], trough: Well, trough_trays: [
   (every at in 0..trips.size { level(amount, trips, at, trough, trough_trays) >= 0 })
     and (amount == 0
       or any at in 0..trips.size { level(amount, trips, at, trough, trough_trays) == 0 })
+}
+
+// There's a warning just if the run file is interrupted, and its numbers are true of that file.
+pub proof fn warning_is_true(worklist: Worklist) {
+  claim if Plan(worklist) returns plan and encode(plan) returns file {
+    after_file(file) is some(robot)
+      and is_right_warning(plan.interruption, robot.trips, worklist.last_trays)
+  }
+
+  if Plan(worklist) returns plan and encode(plan) returns file and after_file(file) is some(robot) {
+    sources_agree(robot.trips, plan.moves, worklist.last_trays)
+  }
+}
+
+spec fn is_from(trip: Trip, trays: [Tray]) -> Bool { trays.any(tray => tray == trip.from.tray) }
+
+spec fn is_right_warning(warning: Interruption?, trips: [Trip], last_trays: [Tray]) -> Bool {
+  match warning {
+    none => every later in 0..trips.size, between in 0..later, earlier in 0..between {
+      if is_from(trips[earlier], last_trays) and is_from(trips[later], last_trays) {
+        is_from(trips[between], last_trays)
+      }
+    }
+    some(found) => {
+      (first, final) = (found.first_move - 1, found.final_move - 1)
+      0 <= first <= final < trips.size
+        and is_from(trips[first], last_trays)
+        and is_from(trips[final], last_trays)
+        and (every at, trip in trips {
+          if is_from(trip, last_trays) { first <= at <= final }
+        })
+        and found.other_moves == trips[first..final].count(trip => not is_from(trip, last_trays))
+        and found.other_moves > 0
+    }
+  }
+}
+
+proof fn sources_agree(trips: [Trip], moves: [Move], trays: [Tray]) {
+  require trips.size == moves.size
+  require every at in 0..trips.size { makes(trips[at], moves[at]) }
+  claim every at in 0..trips.size { is_from(trips[at], trays) == draws_from(moves[at], trays) }
+  claim every end in 0..=trips.size, start in 0..=end {
+    trips[start..end].count(trip => not is_from(trip, trays))
+      == moves[start..end].count(move => not draws_from(move, trays))
+  }
 }
 
 proof fn levels_agree(
