@@ -507,6 +507,15 @@ test "a second worklist isn't taken for the run file, but an empty file is" with
   })
 }
 
+test "a table that begins with the gene PRF1 isn't taken for a run file" with scenarios {
+  contents = each("PRF1,GZMB,IFNG\n21.3,22.1,25.0\n", "PRF1")
+  with_tool(() => {
+    write_file("ct.csv", contents)
+    expect run_command("list ct.csv") == refusal(2, not_a_run_file)
+    expect read_file("ct.csv") == contents
+  })
+}
+
 test "a file that only nearly begins as a run file does is left as it was" with scenarios {
   contents = each("P", "PR", "PRF", "PRF2", "prf1", " PRF1", "PRF\n1", "\n", "\u{0}")
   with_tool(() => {
