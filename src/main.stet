@@ -9,6 +9,7 @@ import ./comparison { compare }
 import ./loading
 import ./plan { Plan }
 import ./report
+import ./robot { begins_as_a_run }
 import ./run_file
 import ./worklist { Worklist }
 
@@ -81,7 +82,7 @@ fn may_replace(path: Path) -> Bool {
     if succeeds and io.holds(path.display(), contents) {
       any io.stat(name) returned stat {
         name == path
-          and result == (stat?.kind != :file or contents.size == 0 or contents.starts_with("PRF1"))
+          and result == (stat?.kind != :file or contents.size == 0 or begins_as_a_run(contents))
       }
     }
   }

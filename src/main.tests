@@ -17,7 +17,7 @@ const sample_summary = """
 
   """
 
-const earlier_run = "PRF1, and then an earlier run"
+const earlier_run = "PRF1\u{2}, and then an earlier run"
 
 fn with_tool(scene: fn()) {
   files = [("list", sample), ("other", "1:A1 -> 2:A1 5\n"), ("run", earlier_run)]
@@ -517,7 +517,7 @@ test "a table that begins with the gene PRF1 isn't taken for a run file" with sc
 }
 
 test "a file that only nearly begins as a run file does is left as it was" with scenarios {
-  contents = each("P", "PR", "PRF", "PRF2", "prf1", " PRF1", "PRF\n1", "\n", "\u{0}")
+  contents = each("P", "PR", "PRF", "PRF2", "prf1", " PRF1", "PRF\n1", "\n", "\u{0}", "PRF2\u{2}")
   with_tool(() => {
     write_file("run", contents)
     expect run_command("--wells list run") == refusal(2, not_a_run_file)
@@ -525,9 +525,21 @@ test "a file that only nearly begins as a run file does is left as it was" with 
   })
 }
 
-test "a run file is replaced however damaged the rest of it is" (rest: List<u8>) with scenarios {
+test "a file is left as it was if no run could begin with its fifth byte" with scenarios {
   with_tool(() => {
-    write_file("run", concat(["PRF1", rest]))
+    for fifth in 3..=255 {
+      contents = concat(["PRF1", [u8(fifth)], "\u{0}\u{1}\u{2}"])
+      write_file("run", contents)
+      expect run_command("list run") == refusal(2, not_a_run_file)
+      expect read_file_bytes("run") == contents
+    }
+  })
+}
+
+test "a run file is replaced however damaged the rest of it is" (rest: List<u8>) with scenarios {
+  start = each("PRF1\u{0}", "PRF1\u{1}", "PRF1\u{2}")
+  with_tool(() => {
+    write_file("run", concat([start, rest]))
     expect run_command("list run") == CommandResult { stdout: sample_summary }
     expect read_file_bytes("run") == run_file.encode(Plan(Worklist.parse(sample)))
   })

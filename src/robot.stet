@@ -123,6 +123,15 @@ pub spec fn after_file(file: [u8]) -> Robot? {
   if robot.has_ended { robot } else { none }
 }
 
+// The four letters could begin a text, so the first step's opcode counts too.
+pub spec fn begins_as_a_run(file: [u8]) -> Bool {
+  file.size >= 5 and file[..4] == "PRF1".bytes and file[4] <= 2
+}
+
+pub proof fn every_run_begins_so(file: [u8]) {
+  claim if after_file(file) is not none { begins_as_a_run(file) }
+}
+
 pub spec fn source_of(trip: Trip, tip: Int, trough_trays: [u8]) -> Place {
   well_under(trip.tips, trip.from, tip, trough_trays)
 }

@@ -49,7 +49,7 @@ for _ in new damaged; do
   test "$(cat code)" = 0
   test -L to_target
   cmp target good
-  printf PRF1 > target
+  printf 'PRF1\002' > target
 done
 
 # A folder or a named pipe can't be saved to. Reading the pipe would wait forever.
