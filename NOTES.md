@@ -11,7 +11,7 @@ None.
 5. A tip is never asked to hold more than it can.
 6. A run file is saved only if the old reader finds that it does what the old writer's does, and it's never saved in part.
 7. No worklist takes more moves than its plan as listed does. Both plans follow its `last` lines.
-8. A file that has something in it, and doesn't begin as a run file does, is never changed.
+8. A file that has something in it, and doesn't begin with a run file's first five bytes, is never changed.
 9. With the amounts in the report poured, no draw in the run file finds too little in a trough, and no smaller amount would do.
 10. A worklist without a `last` line gives the same report and bytes as it did before that line existed.
 11. A `last` line never changes the old writer's row of the report, or the amounts to pour.
@@ -51,4 +51,4 @@ The rest are about the program.
 - Lines end with LF or CR LF. A comment that goes on after any other line break (a lone CR, VT, FF, NEL, U+2028 or U+2029) is refused, since it could hide transfers.
 - A worklist is UTF-8, and a row's letter or a trough's T may be in either case. One with no transfers gives a run with no moves.
 - The run file can't be the worklist, or the file or pipe that the report is printed to. Those are refused with exit code 2.
-- After those checks, an ordinary file of that name, or one that it links to, is replaced only if it's empty or begins with `PRF1`, however damaged the rest is. Any other is refused with exit code 2, even if it's write-protected. One that can't be read gives exit code 3, even if its size is 0.
+- After those checks, an ordinary file of that name, or one that it links to, is replaced only if it's empty or begins with `PRF1` and then a byte of 0, 1 or 2, however damaged the rest is. Any other, even one of just those four letters, is refused with exit code 2, even if it's write-protected. One that can't be read gives exit code 3, even if its size is 0.

@@ -88,9 +88,9 @@ fn may_replace(path: Path) -> Bool {
   }
 
   if io.stat(path)?.kind != :file { return true }
-  var start = List.filled(run_file.magic.size, u8(0))
+  var start = List.filled(run_file.start_size, u8(0))
   size = io.open(path).read_at(0, edit start)
-  size == 0 or start[..size] == run_file.magic.bytes
+  size == 0 or run_file.is_start(start[..size])
 }
 
 fn run(options: Options) {

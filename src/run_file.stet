@@ -8,7 +8,8 @@ import ./robot {
 }
 import ./worklist { Tray, Well }
 
-pub const magic = "PRF1"  // Every run file begins with this.
+const magic = "PRF1"  // Every run file begins with this.
+pub const start_size = magic.size + 1
 
 table Step   | opcode: u8 {
   end        | 0
@@ -17,6 +18,12 @@ table Step   | opcode: u8 {
   draw       | 3
   dispense   | 4
   drop_tips  | 5
+}
+
+// A text could begin with the magic too, so it has to be followed by a step that can come first.
+pub fn is_start(bytes: [u8]) -> Bool {
+  some([opcode]) = bytes.strip_prefix(magic) else return false
+  [Step.end, :empty_tray, :take_tips].any(step => step.opcode == opcode)
 }
 
 // No tip is mounted without a transfer to make.
