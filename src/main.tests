@@ -475,6 +475,25 @@ test "a mistake in a `last` line is refused with its line and what's wrong" with
   })
 }
 
+test "a worklist with no transfers is refused, and no file is made or changed" with scenarios {
+  text = each("", "\n \n", "\u{feff}", "# The script stopped here.\nempty 3\nlast 4\n", "troughs 1")
+  with_tool(() => {
+    write_file("none", text)
+    for arguments in ["none run", "--wells none new", "none other", "none none"] {
+      expect run_command(arguments) == refusal(1, "the worklist has no transfers")
+    }
+
+    expect read_file("run") == earlier_run and read_file("new") is none
+  })
+}
+
+test "a malformed line is refused as such, even in a worklist with no transfers" with scenarios {
+  with_tool(() => {
+    write_file("none", "empty 3\nlast 0\n")
+    expect run_command("none run") == refusal(1, "line 2: a tray is a number from 1 to 255")
+  })
+}
+
 const not_a_run_file = "the run file would replace a file that isn't a run file"
 
 test "a second worklist isn't taken for the run file, but an empty file is" with scenarios {
