@@ -9,7 +9,7 @@ import ./comparison { compare }
 import ./loading
 import ./plan { Plan }
 import ./report
-import ./robot { begins_as_a_run }
+import ./robot { after_file, begins_as_a_run }
 import ./run_file
 import ./worklist { Worklist }
 
@@ -30,6 +30,9 @@ claim before io.save(_, saved, _) {
     }
   }
 }
+
+// They give the robot something to do.
+claim before io.save(_, saved, _) { after_file(saved) is some(robot) and robot.trips.size > 0 }
 
 // They're saved only where the user said, and only if that isn't the worklist.
 claim before io.save(path, _, _) {

@@ -67,6 +67,9 @@ spec fn is_no_worse(plan: Plan, other: Plan, last_trays: [Tray]) -> Bool {
 // Takes the transfers by round if that costs less, and otherwise as listed.
 pub fn Plan.new(worklist: Worklist) -> Plan {
   claim result.empty_trays == worklist.empty_trays
+  claim if worklist.transfers.size > 0 { result.moves.size > 0 } by {
+    prove delivered(worklist.transfers, none, none, worklist.transfers[0].line) > 0
+  }
 
   // Each well gets just what was asked for from each source. That holds up to every line, so the
   // lines by which the claims above order the transfers are really the worklist's.
