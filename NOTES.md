@@ -13,9 +13,10 @@ None.
 7. No worklist takes more moves than its plan as listed does. Both plans follow its `last` lines.
 8. A file that has something in it, and doesn't begin with a run file's first five bytes, is never changed.
 9. With the amounts in the report poured, no draw in the run file finds too little in a trough, and no smaller amount would do.
-10. A worklist without a `last` line gives the same report and bytes as it did before that line existed.
+10. A worklist that has a transfer and no `last` line gives the same report and bytes as it did before that line existed.
 11. A `last` line never changes the old writer's row of the report, or the amounts to pour.
 12. The warning is printed exactly when the saved run file is interrupted, and its numbers are true of that file.
+13. A run file that does nothing is never saved.
 
 "Earlier" and "its turn" go by the order in which the worklist was written, whichever plan is chosen. A trough counts as one well in every rule and refusal, whichever rows the tips enter it in.
 
@@ -47,8 +48,9 @@ The rest are about the program.
 - The amount to pour into a trough is the most by which draws from it exceed additions to it, at any point in the list. The report has a line for each trough that needs any, by tray and then by number.
 - A well that has been drained still counts as having traces of what it held.
 - A worklist is refused at its first malformed line. It's also refused for a transfer from a well to itself, an `empty`, `troughs` or `last` line after a transfer, or a draw of more than a well that started empty holds by then.
+- A worklist with no transfers is refused with exit code 1 and no line number, even if it has comments or declares trays. A malformed line is reported ahead of that, and a problem with the run file isn't.
 - A well's name on a tray of troughs makes its line malformed, and so does a trough's name on a tray that no earlier line declared to hold troughs. `empty`, `troughs` and `last` lines each name just one tray. They may be repeated, and a tray may have any of them, in any order.
 - Lines end with LF or CR LF. A comment that goes on after any other line break (a lone CR, VT, FF, NEL, U+2028 or U+2029) is refused, since it could hide transfers.
-- A worklist is UTF-8, and a row's letter or a trough's T may be in either case. One with no transfers gives a run with no moves.
+- A worklist is UTF-8, and a row's letter or a trough's T may be in either case.
 - The run file can't be the worklist, or the file or pipe that the report is printed to. Those are refused with exit code 2.
 - After those checks, an ordinary file of that name, or one that it links to, is replaced only if it's empty or begins with `PRF1` and then a byte of 0, 1 or 2, however damaged the rest is. Any other, even one of just those four letters, is refused with exit code 2, even if it's write-protected. One that can't be read gives exit code 3, even if its size is 0.

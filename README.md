@@ -27,7 +27,7 @@ Trays are 1 to 255, wells are A1 to H12, and volumes are 1 to 65535 whole microl
 
 An existing file is replaced only if it's empty or begins as a run file does, with `PRF1` and then a byte of 0, 1 or 2.
 
-The exit code is 1 for a mistake in the worklist, 2 for a wrong command line, a worklist that can't be read or a file that mustn't be replaced, 3 if output can't be written or the file in its place can't be read, and 4 if the new file fails the comparison. A crash gives 101, or 102 if memory ran out.
+The exit code is 1 for a worklist that has a mistake or no transfers, 2 for a wrong command line, a worklist that can't be read or a file that mustn't be replaced, 3 if output can't be written or the file in its place can't be read, and 4 if the new file fails the comparison. A crash gives 101, or 102 if memory ran out.
 
 ## Troughs
 A tray can hold twelve troughs in place of wells. Each runs under all eight rows of a column, so eight tips can draw from it or dispense into it at once.
@@ -91,7 +91,7 @@ A line that's well formed is never called malformed.
 - Tips are kept whenever the rule in NOTES.md allows it.
 - Neither of the command's two plans has fewer moves than the one that it keeps. One plan follows the list, and the other goes by the rounds that NOTES.md defines. Each transfer's round is proved to be right (src/rounds.stet), but the order within each plan is only tested.
 
-**Saving** (src/main.stet). The command saves nothing but the run file for the worklist that you named, only under the name that you gave, and only after it has passed the comparison with that worklist. It doesn't save if it finds an ordinary file there that has something in it and doesn't begin with `PRF1` and then a byte of 0, 1 or 2. Every file that the robot accepts does begin so.
+**Saving** (src/main.stet). The command saves nothing but the run file for the worklist that you named, only under the name that you gave, and only after it has passed the comparison with that worklist. That file has at least one move. The command doesn't save if it finds an ordinary file there that has something in it and doesn't begin with `PRF1` and then a byte of 0, 1 or 2. Every file that the robot accepts does begin so.
 
 ### Where the proofs stop
 - "The robot" is src/robot.stet, which restates legacy/runfile.h. It's tested against the C reader, but not against an instrument, and it relies on the facts about the robot in NOTES.md.

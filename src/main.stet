@@ -68,9 +68,15 @@ type Failure { cause: Cause, message: Text }
 
 fn read_worklist(path: Path) -> Worklist {
   text = io.read_text(path) catch e { fail Failure { cause: :bad_operand, message: "{e}" } }
-  Worklist.parse(text) catch e {
+  worklist = Worklist.parse(text) catch e {
     fail Failure { cause: :bad_worklist, message: "line {e.line}: {e.problem.message}" }
   }
+
+  if worklist.transfers.is_empty() {
+    fail Failure { cause: :bad_worklist, message: "the worklist has no transfers" }
+  }
+
+  worklist
 }
 
 // A device such as /dev/null keeps nothing, so the run file and the report may both go there.
