@@ -1,7 +1,7 @@
 # Notes
 
 ## Open questions
-None.
+**Should there be a warning when the substrate goes in together, but first?** With `last 4`, list each well of a tray as `4:T1 -> 3:A1 50`, then its buffer, then its sample. Everything waits for the substrate, which goes in on moves 1 to 12. That run isn't interrupted, so there's no warning.
 
 ## Rules that must always hold
 1. Every well receives exactly the same whole microliters from each source under both writers.

@@ -64,7 +64,7 @@ Those are the first and the final move that draw from a `last` tray, counted fro
 - **Give the substrate a tray of its own.** `last` names a whole tray, so a buffer beside the substrate is held back too, and so are the samples that wait for that buffer.
 - **List later steps, such as a stop solution, after all of the substrate,** and not well by well.
 
-The warning goes by trays, so it isn't given if two reagents from `last` trays take turns.
+There's no warning if two reagents from `last` trays take turns, or if the substrate goes in together but early, as it can if it's listed first in each well.
 
 ## What's proved
 A trough counts as one well throughout.
@@ -81,6 +81,7 @@ A line that's well formed is never called malformed.
 - A used tip only goes back into the source that it came from, and only if it has touched no liquid but what that source holds now.
 - No tip holds more than 200 µl.
 - The amount worked out for each trough is just enough: no draw finds too little, and no smaller amount would do. It's the most by which the list's draws ever exceed its additions. A trough that starts empty needs none.
+- Numbers for the warning are worked out just if the run is interrupted, and they're true of it. Printing them is only tested.
 
 **The moves** (src/plan.stet, src/run_file.stet). The run file makes the planned moves in order, and in those moves:
 - The tips that are mounted are just those over the source wells. From a trough, they're the head's first tip and others spaced as the targets are. At a trough, the lowest-numbered tip goes in row A.
@@ -89,7 +90,7 @@ A line that's well formed is never called malformed.
 - Once a move has drawn from a `last` tray, every later transfer is from such a tray, or has to wait for one that is, directly or through others. So the substrate may still go in early, or be spread out, if other steps for its wells are listed after it.
 - A transfer between two troughs has a move to itself.
 - Tips are kept whenever the rule in NOTES.md allows it.
-- Neither of the command's two plans has fewer moves than the one that it keeps. One plan follows the list, and the other goes by the rounds that NOTES.md defines. Each transfer's round is proved to be right (src/rounds.stet), but the order within each plan is only tested.
+- Neither of the command's two plans has fewer moves than the one that it keeps, or as many moves and fewer tips. With as many of both, the one that's kept is interrupted only if both are. One plan follows the list, and the other goes by the rounds that NOTES.md defines. Each transfer's round is proved to be right (src/rounds.stet), but the order within each plan and the counting of its tips are only tested.
 
 **Saving** (src/main.stet). The command saves nothing but the run file for the worklist that you named, only under the name that you gave, and only after it has passed the comparison with that worklist. That file has at least one move. The command doesn't save if it finds an ordinary file there that has something in it and doesn't begin with `PRF1` and then a byte of 0, 1 or 2. Every file that the robot accepts does begin so.
 
@@ -107,7 +108,8 @@ The old reader follows both files, and is told which trays hold troughs. Each we
 ## What's only tested
 - All of the C code, and so that the old writer's file does what the worklist asks. src/robot.tests sets the reader beside the robot of the proofs, on good and bad files. test/sanitizers.sh runs the C under ASan and UBSan on 20,000 generated files, most of them damaged, and is skipped if the compiler has no sanitizers.
 - That a good worklist passes the comparison and does get saved, that passing means the same mixtures, and that a kept tip has touched no mixture but its source's. src/model.tests runs generated worklists against a model that mixes real liquid, and test/large.sh runs one of nearly a million transfers.
-- That the second plan goes in the order that NOTES.md gives, that each plan keeps its order within the last group and within the rest, and which plan is chosen when their moves are equal. src/plan.tests compares the bytes, and each plan's moves and tips, with a slow model's.
+- That the second plan goes in the order that NOTES.md gives, that each plan keeps its order within the last group and within the rest, and that a tie goes to the plan as listed. src/plan.tests compares the bytes, and each plan's moves and tips, with a slow model's.
 - That the parts of a split volume are even, and that a protocol in which each row keeps to its own wells takes no more moves for eight rows than for one.
 - That a comment can't hide lines that end with a lone CR or another of Unicode's line breaks, and which line and problem a refusal names.
-- The report, including how the amounts to pour are printed, that a `last` line changes neither those nor the old writer's row, that it stays out of the run file, that an empty file or an earlier run file does get replaced, the exit codes, and saving all or nothing.
+- That the warning is printed, at the end of the report. src/main.tests runs generated worklists, and works out the line from the saved bytes.
+- The rest of the report, including how the amounts to pour are printed, that a `last` line changes neither those nor the old writer's row, that it stays out of the run file, that an empty file or an earlier run file does get replaced, the exit codes, and saving all or nothing.
