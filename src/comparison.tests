@@ -1,8 +1,6 @@
-import crc
+import ./helpers { file_of, parsed }
 import ./plan { Plan }
 import ./run_file
-
-fn parsed(lines: Str) -> Worklist { Worklist.parse(lines.replace(",", "\n")) }
 
 fn verdict(lines: Str, new_file: [u8]) -> Text {
   _ = compare(parsed(lines), new_file) catch e { return "{e}" }
@@ -85,8 +83,7 @@ test "a wrong, missing or extra addition to a trough is found, and the trough is
 }
 
 test "a tip that's kept for another source is found" {
-  var file = concat(["PRF1", [2, 1, 3, 1, 0, 5, 0, 4, 2, 0, 3, 3, 0, 5, 0, 4, 4, 0, 5, 0]])
-  file.put_le32(crc.crc32(0, file))
+  file = file_of([2, 1, 3, 1, 0, 5, 0, 4, 2, 0, 3, 3, 0, 5, 0, 4, 4, 0, 5])
   expect verdict("1:A1 -> 2:A1 5, 3:A1 -> 4:A1 5", file) == "a used tip enters another source"
 }
 

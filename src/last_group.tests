@@ -1,8 +1,8 @@
-import ./worklist { Worklist }
+import ./helpers { parsed }
 
-// Takes lines that are separated by commas, and returns the transfers' lines in their new order.
+// Returns the transfers' lines in their new order.
 fn order_of(lines: Str) -> List<Int> {
-  worklist = Worklist.parse(lines.replace(",", "\n"))
+  worklist = parsed(lines)
   put_last(worklist.transfers, worklist.last_trays).map(transfer => transfer.line)
 }
 

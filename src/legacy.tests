@@ -1,12 +1,5 @@
 // These tests call the real C code, in its sandbox.
-import crc
-
-// Makes a whole run file from its steps.
-fn file_of(steps: [u8]) -> List<u8> {
-  var file = concat(["PRF1", steps, [0]])
-  file.put_le32(crc.crc32(0, file))
-  file
-}
+import ./helpers { file_of }
 
 test "the old writer writes a run with no transfers" { expect Legacy.write([], []) == file_of([]) }
 

@@ -1,8 +1,8 @@
-import ./worklist { Worklist }
+import ./helpers { parsed }
 
-// Takes lines that are separated by commas. Tray 1 holds troughs.
+// Tray 1 holds troughs.
 fn amounts_for(lines: Str) -> Text {
-  worklist = Worklist.parse("troughs 1, {lines}".replace(",", "\n"))
+  worklist = parsed("troughs 1, {lines}")
   amounts_to_pour(worklist.transfers).map((trough, amount) => "{trough} {amount}").join(", ")
 }
 

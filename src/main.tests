@@ -5,6 +5,7 @@ import server/scenarios {
   CommandResult, check_all_or_nothing, check_concurrent, read_file, read_file_bytes, run_command,
   start_command, write_file,
 }
+import ./helpers { wells_by_column, wells_by_row, with_line_breaks }
 import ./legacy { Legacy }
 
 const sample = "empty 2\n1:A1 -> 2:A1 300\n1:B1 -> 2:B1 300\n3:A1 -> 2:A1 20\n3:B1 -> 2:B1 20\n"
@@ -56,15 +57,14 @@ test "--wells lists the total for each well and source" with scenarios {
 
 // Returns what's printed for lines that are separated by commas.
 fn report_on(lines: Str, options: Str = "") -> Text {
-  write_file("protocol", lines.replace(",", "\n"))
+  write_file("protocol", with_line_breaks(lines))
   outcome = run_command("{options} protocol run")
   expect outcome.exit_code == 0
   outcome.stdout
 }
 
 test "a list that's written a well at a time is combined" with scenarios {
-  wells = [1, 2].flat_map(column => "ABCDEFGH".chars.map(row => "{row}{column}"))
-  lines = wells.map(well => "1:A1 -> 3:{well} 20, 2:{well} -> 3:{well} 5")
+  lines = wells_by_column()[..16].map(well => "1:A1 -> 3:{well} 20, 2:{well} -> 3:{well} 5")
   with_tool(() => {
     expect report_on("empty 3, {lines.join(",")}") == """
       writer  moves  tips  largest draw  bytes
@@ -127,8 +127,7 @@ test "wells that are refilled are drawn from at the right times" with scenarios 
 }
 
 test "a PCR tray from a trough of mix takes 24 moves" with scenarios {
-  wells = List.filled_by(96, at => "{Char("ABCDEFGH"[at % 8])}{at / 8 + 1}")
-  lines = wells.map(well => "1:T1 -> 3:{well} 20, 2:{well} -> 3:{well} 5")
+  lines = wells_by_column().map(well => "1:T1 -> 3:{well} 20, 2:{well} -> 3:{well} 5")
   with_tool(() => {
     expect report_on("troughs 1, empty 3, {lines.join(",")}") == """
       writer  moves  tips  largest draw  bytes
@@ -142,8 +141,8 @@ test "a PCR tray from a trough of mix takes 24 moves" with scenarios {
 }
 
 test "wells are washed from one trough into another, a column at a time" with scenarios {
-  wells = "ABCDEFGH".char_list().flat_map(row => [1, 2].map(column => "2:{row}{column}"))
-  lines = wells.map(well => "1:T1 -> {well} 300, {well} -> 1:T12 300")
+  wells = wells_by_row().filter(well => well[1..] is "1" | "2")
+  lines = wells.map(well => "1:T1 -> 2:{well} 300, 2:{well} -> 1:T12 300")
   with_tool(() => {
     expect report_on("troughs 1, {lines.join(",")}") == """
       writer  moves  tips  largest draw  bytes
@@ -350,7 +349,7 @@ test "a stop solution that still falls among the substrate gets a warning" with 
 }
 
 // The substrate is in the same tray as the buffer.
-fn shared_assay(wells: [Str], microliters: Int) -> Text {
+fn shared_assay(wells: [Text], microliters: Int) -> Text {
   lines = wells.map(well => {
     "1:T1 -> 3:{well} 40, 2:{well} -> 3:{well} 10, 1:T2 -> 3:{well} {microliters}"
   })
@@ -359,9 +358,8 @@ fn shared_assay(wells: [Str], microliters: Int) -> Text {
 }
 
 test "a substrate that shares the buffer's tray gets a warning" with scenarios {
-  wells = List.filled_by(96, at => "{Char("ABCDEFGH"[at % 8])}{at / 8 + 1}")
   with_tool(() => {
-    expect report_on(shared_assay(wells.map(well => well[..]), 50)).lines().last()
+    expect report_on(shared_assay(wells_by_column(), 50)).lines().last()
       == "Warning: last trays are drawn from on moves 1 to 36, and other trays on 12 of those."
   })
 }

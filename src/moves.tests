@@ -1,18 +1,14 @@
-import ./worklist { Worklist }
+import ./helpers { parsed, wells_by_row }
 
-// Returns the lines that each move makes, for lines that are separated by commas.
+// Returns the lines that each move makes.
 fn grouped(lines: Str) -> List<List<Int>> {
-  moves = combine(Worklist.parse(lines.replace(",", "\n")).transfers)
+  moves = combine(parsed(lines).transfers)
   moves.map(move => move.transfers.map(transfer => transfer.line))
 }
 
 test "a whole tray takes twelve moves, even if it's listed by rows" {
-  var lines = ""
-  for row in "ABCDEFGH".chars {
-    for column in 1..=12 { lines.add("1:{row}{column} -> 2:{row}{column} 50,") }
-  }
-
-  expect grouped(lines).map(move => move.size) == List.filled(12, Size(8))
+  lines = wells_by_row().map(well => "1:{well} -> 2:{well} 50")
+  expect grouped(lines.join(",")).map(move => move.size) == List.filled(12, Size(8))
 }
 
 test "transfers can share a move across a gap, in any order, and into other rows" {

@@ -1,9 +1,8 @@
 import random
 import ./comparison { compare }
+import ./helpers { parsed, wells_by_column, wells_by_row }
 import ./legacy { Legacy }
 import ./run_file
-
-fn parsed(lines: Str) -> Worklist { Worklist.parse(lines.replace(",", "\n")) }
 
 fn outline(lines: Str) -> Text { Plan(parsed(lines)).outline() }
 
@@ -44,7 +43,7 @@ test "the parts of large transfers into a trough share moves, but those between 
 }
 
 test "buffer and then sample takes 108 moves and 97 tips, however it's listed" {
-  wells = "ABCDEFGH".char_list().flat_map(row => List.filled_by(12, at => "{row}{at + 1}"))
+  wells = wells_by_row()
   buffer = wells.map(well => "1:A1 -> 3:{well} 20")
   samples = wells.map(well => "2:{well} -> 3:{well} 5")
   well_by_well = List.filled_by(96, at => "{buffer[at]}, {samples[at]}")
@@ -69,16 +68,14 @@ test "a last tray's transfers are combined after the others" {
 }
 
 test "a tray's substrate goes in on moves 25 to 36, though it's listed well by well" {
-  wells = List.filled_by(96, at => "{Char("ABCDEFGH"[at % 8])}{at / 8 + 1}")
-  lines = wells.map(at => "1:T1 -> 3:{at} 40, 2:{at} -> 3:{at} 10, 4:T1 -> 3:{at} 50")
+  lines = wells_by_column().map(at => "1:T1 -> 3:{at} 40, 2:{at} -> 3:{at} 10, 4:T1 -> 3:{at} 50")
   plan = Plan(parsed("troughs 1, troughs 4, last 4, {lines.join(",")}"))
   expect plan.moves.map(move => move.transfers[0].from.tray == 4)
     == List.filled(24, false) + List.filled(12, true)
 }
 
 test "a tray's substrate stays together, though each well's stop solution is listed after it" {
-  wells = List.filled_by(96, at => "{Char("ABCDEFGH"[at % 8])}{at / 8 + 1}")
-  lines = wells.map(at => {
+  lines = wells_by_column().map(at => {
     "1:T1 -> 3:{at} 40, 2:{at} -> 3:{at} 10, 4:T1 -> 3:{at} 50, 1:T2 -> 3:{at} 25"
   })
 

@@ -1,14 +1,9 @@
 // The robot in the claims and the old reader were each written from legacy/runfile.h. These tests
 // check that they agree, on good files and on bad ones.
 import random
+import ./helpers { file_of }
 import ./legacy { Legacy, Tally }
 import ./worklist { Tray }
-
-fn file_of(steps: [u8]) -> List<u8> {
-  var file = concat(["PRF1", steps, [0]])
-  file.put_le32(crc.crc32(0, file))
-  file
-}
 
 fn random_trough_trays(edit rng: random.Rng) -> List<Tray> {
   trays: List<Tray> = [1, 2]

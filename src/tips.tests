@@ -1,9 +1,8 @@
+import ./helpers { parsed }
 import ./moves { combine }
-import ./worklist { Worklist }
 
-// Takes lines that are separated by commas.
 fn changes_for(lines: Str) -> List<Bool> {
-  worklist = Worklist.parse(lines.replace(",", "\n"))
+  worklist = parsed(lines)
   changes(combine(worklist.transfers), worklist.empty_trays)
 }
 
