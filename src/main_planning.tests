@@ -1,7 +1,7 @@
 // The plans that the command makes, and what it reports of them.
-import server/scenarios { read_file_bytes }
+import server/scenarios
 import ./helpers { wells_by_column, wells_by_row }
-import ./main { report_on, with_tool }
+import ./main { report_on, saved_file, with_tool }
 
 test "a list that's written a well at a time is combined" with scenarios {
   lines = wells_by_column()[..16].map(well => "1:A1 -> 3:{well} 20, 2:{well} -> 3:{well} 5")
@@ -179,7 +179,7 @@ test "the saved file draws from a last tray after the others" with scenarios {
       """
 
     // Each move takes tips, draws, dispenses and drops them.
-    saved = read_file_bytes("run") else panic("the run file is there")
+    saved = saved_file()
     expect saved[4..15] == [2, 0b10, 3, 2, 0x10, 20, 0, 4, 3, 0x10, 5]
     expect saved[15..26] == [2, 0b11, 3, 1, 0x00, 5, 0, 4, 3, 0x00, 5]
   })

@@ -1,12 +1,12 @@
 // The command keeps the moves from last trays together, or warns that it hasn't.
 import random
-import server/scenarios { read_file_bytes }
+import server/scenarios
 import ./helpers { wells_by_column }
-import ./main { report_on, with_tool }
+import ./main { report_on, saved_file, with_tool }
 
 // The tray that each move of the saved file draws from.
 fn saved_source_trays() -> List<u8> {
-  file = read_file_bytes("run") else panic("the run file is there")
+  file = saved_file()
   var trays = List<u8>(), at = 4
   while file[at] != 0 {
     if file[at] == 3 { trays.push(file[at + 1]) }
