@@ -3,6 +3,9 @@ import ./comparison { compare }
 import ./helpers { parsed, wells_by_column, wells_by_row }
 import ./legacy { Legacy }
 import ./run_file
+import ./slow_plan {
+  is_slowly_interrupted, slow_tip_changes, slowly_by_round, slowly_combined, slowly_put_last,
+}
 
 fn outline(lines: Str) -> Text { Plan(parsed(lines)).outline() }
 
@@ -21,6 +24,54 @@ fn Plan.outline(self) -> Text {
   }
 
   words.join(" ")
+}
+
+// One step of a protocol, which is made in the same way in each row.
+data Step { from: (Int, Int), to: (Int, Int), microliters: Int }
+
+// Uses so few trays and columns that most steps depend on an earlier one.
+fn random_protocol(edit rng: random.Rng) -> List<Step> {
+  steps = List.filled_by(rng.below(10), _ => Step {
+    from: (1 + rng.below(2), 1 + rng.below(2)),
+    to: (1 + rng.below(2), [1, 2, 12][rng.below(3)]),
+    microliters: [5, 5, 200, 201, 400, 601][rng.below(6)],
+  })
+
+  steps.filter(step => step.from != step.to)
+}
+
+fn lines_for(transfers: [Transfer]) -> Text {
+  transfers.map(it => "{it.from} -> {it.to} {it.microliters}").join(",")
+}
+
+// Uses so few wells that either plan can be the better one. Only tray 3 starts empty.
+fn random_transfers(edit rng: random.Rng, trough_trays: [Tray]) -> List<Transfer> {
+  var transfers = List<Transfer>()
+  for line in 0..rng.below(30) {
+    row = u8(rng.below(3))
+    var from = Well { tray: u8(1 + rng.below(2)), row, column: u8(rng.below(2)) }
+    var to = Well {
+      tray: [u8(1), 2, 3, 3][rng.below(4)],
+      row: if rng.below(4) > 0 { row } else { 0 },
+      column: u8(rng.below(2)),
+    }
+
+    if trough_trays.has(from.tray) { from = Well { ..from, row: 0, is_trough: true } }
+    if trough_trays.has(to.tray) { to = Well { ..to, row: 0, is_trough: true } }
+    microliters = [50, 50, 50, 400][rng.below(4)]
+    if from != to { transfers.push(Transfer { line, from, to, microliters }) }
+  }
+
+  transfers
+}
+
+fn random_trays(edit rng: random.Rng) -> List<Tray> {
+  trays: List<Tray> = [1, 2, 3]
+  trays.filter(_ => rng.below(2) == 0)
+}
+
+fn declarations(trough_trays: [Tray]) -> Text {
+  "empty 3" + trough_trays.map(tray => ", troughs {tray}").join("")
 }
 
 test "large transfers that line up share each of their trips" {
@@ -95,20 +146,6 @@ test "a well is drawn from after all the parts of its substrate, though that goe
     == "*4:20 *2:150 *2:150 *3:20"
 }
 
-// One step of a protocol, which is made in the same way in each row.
-data Step { from: (Int, Int), to: (Int, Int), microliters: Int }
-
-// Uses so few trays and columns that most steps depend on an earlier one.
-fn random_protocol(edit rng: random.Rng) -> List<Step> {
-  steps = List.filled_by(rng.below(10), _ => Step {
-    from: (1 + rng.below(2), 1 + rng.below(2)),
-    to: (1 + rng.below(2), [1, 2, 12][rng.below(3)]),
-    microliters: [5, 5, 200, 201, 400, 601][rng.below(6)],
-  })
-
-  steps.filter(step => step.from != step.to)
-}
-
 test "a protocol takes no more moves for many rows than for one, however they're interleaved" (
   seed: u64,
 ) {
@@ -127,131 +164,6 @@ test "a protocol takes no more moves for many rows than for one, however they're
 
   tally = Legacy.read(run_file.encode(Plan(Worklist.parse(text))), [])
   expect tally.moves == protocol.sum(step => step.microliters.ceil_div(200))
-}
-
-// A slow model of the two orders, and of the moves and tips for each, from the words of NOTES.md.
-fn waits_for(transfer: Transfer, earlier: Transfer) -> Bool {
-  earlier.to == transfer.from
-    or earlier.from == transfer.to
-    or (earlier.to == transfer.to and not transfer.to.is_trough)
-}
-
-fn slowly_by_round(listed: [Transfer]) -> List<Transfer> {
-  var numbered = List<(Int, Transfer)>()
-  for transfer in listed {
-    waited_for = numbered.filter(((_, earlier)) => waits_for(transfer, earlier))
-    round = 1 + (waited_for.map(pair => pair.0).max() else 0)
-    numbered.push((round, transfer))
-  }
-
-  numbered.sort_by(((round, it)) => (round, it.from.tray, it.from.column, it.from.row, it.line))
-  numbered.map(pair => pair.1)
-}
-
-// The group is worked out from the list as written, and then moved to the end of the order given.
-fn slowly_put_last(order: [Transfer], listed: [Transfer], last_trays: [Tray]) -> List<Transfer> {
-  var group = List<Transfer>()
-  for it in listed {
-    if last_trays.has(it.from.tray) or group.any(earlier => waits_for(it, earlier)) {
-      group.push(it)
-    }
-  }
-
-  order.filter(it => not group.has(it)) + order.filter(it => group.has(it))
-}
-
-fn are_in_one_column(a: Well, b: Well) -> Bool {
-  a.tray == b.tray and a.column == b.column and a.row != b.row
-}
-
-fn can_share_a_move(a: Transfer, b: Transfer) -> Bool {
-  a.microliters == b.microliters and match (a.from.is_trough, a.to.is_trough) {
-    (true, true) => false
-    (true, false) => a.from == b.from and are_in_one_column(a.to, b.to)
-    (false, true) => a.to == b.to and are_in_one_column(a.from, b.from)
-    (false, false) => are_in_one_column(a.from, b.from)
-      and are_in_one_column(a.to, b.to)
-      and Int(a.to.row) - a.from.row == Int(b.to.row) - b.from.row
-  }
-}
-
-fn slowly_combined(transfers: [Transfer]) -> List<List<Transfer>> {
-  var moves = List<List<Transfer>>()
-  for part in volumes.split(transfers) {
-    ready = 1 + (moves.find_last_where(move => move.any(other => waits_for(part, other))) else -1)
-    match moves[ready..].find_where(move => move.all(other => can_share_a_move(part, other))) {
-      some(at) => moves[ready + at].push(part)
-      none => moves.push([part])
-    }
-  }
-
-  moves
-}
-
-// The number of each mounted tip, and the well that it draws from.
-fn tips_of(move: [Transfer]) -> Set<(Int, Well)> {
-  top = move.map(it => Int(it.to.row)).min() else panic("a move isn't empty")
-  Set.of(
-    move.map(it => (if it.from.is_trough { it.to.row - top } else { Int(it.from.row) }, it.from))
-  )
-}
-
-fn holds_only_its_source(transfer: Transfer, done: [List<Transfer>], empty_trays: [Tray]) -> Bool {
-  first = done.find_where(move => move.any(it => it.to == transfer.to)) else panic("it was filled")
-  empty_trays.has(transfer.to.tray)
-    and done.all(move => move.all(it => it.to != transfer.to or it.from == transfer.from))
-    and done[first..].all(move => move.all(it => it.to != transfer.from))
-}
-
-fn slow_tip_changes(moves: [List<Transfer>], empty_trays: [Tray]) -> List<Bool> {
-  List.filled_by(moves.size, at => {
-    at == 0
-      or tips_of(moves[at - 1]) != tips_of(moves[at])
-      or not moves[at - 1].all(it => holds_only_its_source(it, moves[..at], empty_trays))
-  })
-}
-
-fn is_slowly_interrupted(order: [Transfer], last_trays: [Tray]) -> Bool {
-  are_last = slowly_combined(order).map(move => last_trays.has(move[0].from.tray))
-  List
-    .filled_by(are_last.size, at => {
-      not are_last[at] and are_last[..at].has(true) and are_last[at..].has(true)
-    })
-    .has(true)
-}
-
-fn lines_for(transfers: [Transfer]) -> Text {
-  transfers.map(it => "{it.from} -> {it.to} {it.microliters}").join(",")
-}
-
-// Uses so few wells that either plan can be the better one. Only tray 3 starts empty.
-fn random_transfers(edit rng: random.Rng, trough_trays: [Tray]) -> List<Transfer> {
-  var transfers = List<Transfer>()
-  for line in 0..rng.below(30) {
-    row = u8(rng.below(3))
-    var from = Well { tray: u8(1 + rng.below(2)), row, column: u8(rng.below(2)) }
-    var to = Well {
-      tray: [u8(1), 2, 3, 3][rng.below(4)],
-      row: if rng.below(4) > 0 { row } else { 0 },
-      column: u8(rng.below(2)),
-    }
-
-    if trough_trays.has(from.tray) { from = Well { ..from, row: 0, is_trough: true } }
-    if trough_trays.has(to.tray) { to = Well { ..to, row: 0, is_trough: true } }
-    microliters = [50, 50, 50, 400][rng.below(4)]
-    if from != to { transfers.push(Transfer { line, from, to, microliters }) }
-  }
-
-  transfers
-}
-
-fn random_trays(edit rng: random.Rng) -> List<Tray> {
-  trays: List<Tray> = [1, 2, 3]
-  trays.filter(_ => rng.below(2) == 0)
-}
-
-fn declarations(trough_trays: [Tray]) -> Text {
-  "empty 3" + trough_trays.map(tray => ", troughs {tray}").join("")
 }
 
 test "each part joins the first move that it can, and tips are kept by the rule" (seed: u64) {
