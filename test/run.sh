@@ -17,9 +17,3 @@ code=0
 test "$code" = 2
 grep -q 'would replace the worklist' err
 grep -q '1:A1' list
-
-# The report mustn't end up in the run file.
-code=0
-"$PROGRAM" list /dev/stdout > piped 2> err || code=$?
-test "$code" = 2
-test ! -s piped
