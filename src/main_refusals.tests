@@ -47,6 +47,26 @@ test "a mistake in a `last` line is refused with its line and what's wrong" with
   })
 }
 
+test "a late `empty` line or a hidden line is refused, and no file is made or changed"
+    with scenarios {
+  (text, message) = each(
+    (
+      "troughs 1\nlast 1\n1:T1 -> 2:A1 5\nempty 2\n",
+      "line 4: 'empty' has to come before the first transfer",
+    ),
+    (
+      "empty 2\n1:A1 -> 2:A1 50 # first\r1:B1 -> 2:B1 50\n",
+      "line 2: a comment has a line break inside it, but lines have to end with LF or CR LF",
+    ),
+  )
+
+  with_tool(() => {
+    write_file("bad", text)
+    for name in ["run", "new"] { expect run_command("bad {name}") == refusal(1, message) }
+    expect read_file("bad") == text and read_file("run") == earlier_run and read_file("new") is none
+  })
+}
+
 test "a worklist with no transfers is refused, and no file is made or changed" with scenarios {
   text = each("", "\n \n", "\u{feff}", "# The script stopped here.\nempty 3\nlast 4\n", "troughs 1")
   with_tool(() => {
