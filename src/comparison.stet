@@ -1,7 +1,8 @@
 // Puts a new run file and the old writer's through the old reader, and refuses any difference.
 import ./legacy { Legacy, Portion, Tally }
+import ./transfer { Tray, Well }
 import ./volumes { tip_capacity }
-import ./worklist { Tray, Well, Worklist }
+import ./worklist { Worklist }
 
 pub data Version { tally: Tally, byte_count: Size }
 

@@ -1,6 +1,6 @@
 // A plan is interrupted if a move from another tray falls between two moves from last trays.
 import ./moves { Move }
-import ./worklist { Tray }
+import ./transfer { Tray }
 
 pub spec fn draws_from(move: Move, trays: [Tray]) -> Bool {
   any transfer in move.transfers { trays.has(transfer.from.tray) }

@@ -1,5 +1,5 @@
 // Holds back the transfers from the trays that a worklist says go last.
-import ./worklist { Transfer, Tray, Well, delivered, is_in_turn, must_take_turns }
+import ./transfer { Transfer, Tray, Well, delivered, is_in_turn, must_take_turns }
 
 // None of the transfers before `start` is from a last tray. Each of the others is, or else has to
 // wait for one of those others.

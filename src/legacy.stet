@@ -1,5 +1,5 @@
 // The older C code in legacy/. legacy.c answers the port by calling it.
-import ./worklist { Transfer, Tray, Well }
+import ./transfer { Transfer, Tray, Well }
 
 // What a well received from one source in one go, however many trips that took. The two running
 // totals place it in the history of both wells, so a draw or an addition that's made out of turn

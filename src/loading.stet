@@ -2,7 +2,8 @@
 part proofs/loading
 
 import ./moves { Move, additions_wait, are_moves_for, draws_wait, moved }
-import ./worklist { Transfer, Well, Worklist, delivered, goes, is_in_order, net_gain }
+import ./transfer { Transfer, Well, delivered, goes, is_in_order, net_gain }
+import ./worklist { Worklist }
 
 // Each amount is the most by which draws from the trough exceed additions to it, at any point in
 // the list. A trough that needs none is left out.

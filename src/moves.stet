@@ -1,6 +1,6 @@
 // Combines transfers into moves of the eight-tip head, without making any of them out of turn.
 import ./last_group { is_group_from }
-import ./worklist { Microliters, Row, Transfer, Tray, Well, delivered, is_in_turn, must_take_turns }
+import ./transfer { Microliters, Row, Transfer, Tray, Well, delivered, is_in_turn, must_take_turns }
 
 // What a transfer asks of the head, apart from which tip to use. The head is rigid and has one
 // plunger, so only transfers with the same route can be made together.

@@ -1,6 +1,6 @@
 // What a worklist's lines mean, for claims. It's written from README.md, and shares nothing with
 // the parser but std's reading of lines, words and digits.
-import ./worklist { Transfer, Tray, Well }
+import ./transfer { Transfer, Tray, Well }
 
 // A comment runs from # to the end of the line.
 pub spec fn words_of(line: [u8]) -> List<List<u8>> { line[..line.find_or_end('#')].word_list() }

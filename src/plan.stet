@@ -4,8 +4,9 @@ import ./last_group { put_last }
 import ./moves { Move, additions_wait, are_combined, combine, draws_wait, end_with_group, moved }
 import ./rounds
 import ./tips { has_no_carryover, may_keep_tips }
+import ./transfer { Transfer, Tray, Well, delivered, is_in_turn }
 import ./volumes { tip_capacity }
-import ./worklist { Transfer, Tray, Well, Worklist, delivered, is_in_turn }
+import ./worklist { Worklist }
 
 pub type Plan {
   pub readonly empty_trays: List<Tray>,

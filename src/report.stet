@@ -3,7 +3,7 @@ import unicode
 import ./comparison { Comparison, Version }
 import ./interruption { Interruption }
 import ./legacy { Tally }
-import ./worklist { Well }
+import ./transfer { Well }
 
 fn figures(writer: Str, version: Version) -> List<Text> {
   tally = version.tally

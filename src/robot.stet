@@ -1,7 +1,7 @@
 // What a run file makes the robot do, for claims. It's written from legacy/runfile.h, and shares
 // nothing with the code that packs a file, so its numbers are spelled out here.
 import crc
-import ./worklist { Well }
+import ./transfer { Well }
 
 // Where a tip goes down, if it's on a tray.
 pub spec data Place { tray: Int, row: Int, column: Int }

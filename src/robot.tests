@@ -3,7 +3,7 @@
 import random
 import ./helpers { file_of }
 import ./legacy { Legacy, Tally }
-import ./worklist { Tray }
+import ./transfer { Tray }
 
 fn random_trough_trays(edit rng: random.Rng) -> List<Tray> {
   trays: List<Tray> = [1, 2]

@@ -1,6 +1,6 @@
 // Orders transfers by what depends on what, so that those that can be made together are side by
 // side however they were listed.
-import ./worklist { Transfer, Well, delivered, is_in_order, is_in_turn, must_take_turns }
+import ./transfer { Transfer, Well, delivered, is_in_order, is_in_turn, must_take_turns }
 
 // A transfer's round is one more than the highest among those that it waits for, or else 1.
 fn rounds_of(transfers: [Transfer]) -> List<Int> {

@@ -11,7 +11,8 @@ import ./robot {
 }
 import ./run_file { encode, has_followed, makes }
 import ./tips { adds_to, draws_with }
-import ./worklist { Transfer, Tray, Well, Worklist, delivered, is_on_its_tray, suits_its_trays }
+import ./transfer { Transfer, Tray, Well, delivered, is_on_its_tray, suits_its_trays }
+import ./worklist { Worklist }
 
 pub proof fn run_file_keeps_the_rules(worklist: Worklist) {
   claim if Plan(worklist) returns plan and encode(plan) returns file {

@@ -6,7 +6,7 @@ import ./robot {
   Place, Robot, Trip, after_file, after_start, is_mounted, is_on_a_tray, lowest_tip, one_more_step,
   place_of, under,
 }
-import ./worklist { Tray, Well }
+import ./transfer { Tray, Well }
 
 const magic = "PRF1"  // Every run file begins with this.
 pub const start_size = magic.size + 1

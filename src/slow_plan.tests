@@ -1,7 +1,7 @@
 // A slow model of the two orders, and of the moves and tips for each, from the words of README.md
 // and NOTES.md. plan.tests sets the planner beside it, so it mustn't use the planner's rules.
+import ./transfer { Transfer, Tray, Well }
 import ./volumes
-import ./worklist { Transfer, Tray, Well }
 
 fn waits_for(transfer: Transfer, earlier: Transfer) -> Bool {
   earlier.to == transfer.from

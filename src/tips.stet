@@ -1,7 +1,7 @@
 // Decides when the tips have to change. A tip touches its source, and also whatever is in the well
 // that it dispenses into.
 import ./moves { Move }
-import ./worklist { Transfer, Tray, Well }
+import ./transfer { Transfer, Tray, Well }
 
 pub spec fn adds_to(move: Move, well: Well) -> Bool {
   any transfer in move.transfers { transfer.to == well }

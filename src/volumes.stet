@@ -1,5 +1,5 @@
 // Splits a transfer that's too large for a tip into several that fit.
-import ./worklist { Transfer, Well, delivered, goes, is_in_turn }
+import ./transfer { Transfer, Well, delivered, goes, is_in_turn }
 
 pub const tip_capacity = 200  // microliters
 

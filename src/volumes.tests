@@ -1,4 +1,5 @@
-import ./worklist { Microliters, Worklist }
+import ./transfer { Microliters }
+import ./worklist { Worklist }
 
 fn part_sizes(microliters: Microliters) -> List<Int> {
   parts = split(Worklist.parse("1:A1 -> 2:A1 {microliters}").transfers)
