@@ -124,16 +124,18 @@ pub fn compare(worklist: Worklist, new_file: [u8]) -> Comparison {
   // The two tallies are the reader's, of the new file and of the old writer's for this worklist.
   claim if succeeds {
     any Legacy.read(file, trough_trays) returned tally {
-      file == new_file and trough_trays == worklist.trough_trays and tally == result.newer.tally
+      file == new_file and trough_trays == worklist.trays.troughs and tally == result.newer.tally
     }
   }
 
   claim if succeeds {
     any Legacy.write(empty_trays, transfers) returned old_file {
-      empty_trays == worklist.empty_trays
+      empty_trays == worklist.trays.empty
         and transfers == worklist.transfers
         and any Legacy.read(file, trough_trays) returned tally {
-          file == old_file and trough_trays == worklist.trough_trays and tally == result.older.tally
+          file == old_file
+            and trough_trays == worklist.trays.troughs
+            and tally == result.older.tally
         }
     }
   }
@@ -141,15 +143,15 @@ pub fn compare(worklist: Worklist, new_file: [u8]) -> Comparison {
   // The reader counts carryovers by the file's own empty trays, so those have to be the real ones.
   claim if succeeds {
     every tray: Tray {
-      result.newer.tally.empty_trays.has(tray) == worklist.empty_trays.has(tray)
+      result.newer.tally.empty_trays.has(tray) == worklist.trays.empty.has(tray)
     }
   }
 
-  older_file = Legacy.write(worklist.empty_trays, worklist.transfers)
-  older = read_version("old", older_file, worklist.trough_trays)
-  newer = read_version("new", new_file, worklist.trough_trays)
+  older_file = Legacy.write(worklist.trays.empty, worklist.transfers)
+  older = read_version("old", older_file, worklist.trays.troughs)
+  newer = read_version("new", new_file, worklist.trays.troughs)
   check_portions(older.tally.portions, newer.tally.portions)
-  if differing_tray(newer.tally.empty_trays, worklist.empty_trays) is some(tray) {
+  if differing_tray(newer.tally.empty_trays, worklist.trays.empty) is some(tray) {
     fail Mismatch.wrong_start(tray)
   }
 

@@ -3,7 +3,7 @@ import ./helpers { parsed }
 // Returns the transfers' lines in their new order.
 fn order_of(lines: Str) -> List<Int> {
   worklist = parsed(lines)
-  put_last(worklist.transfers, worklist.last_trays).map(transfer => transfer.line)
+  put_last(worklist.transfers, worklist.trays.last).map(transfer => transfer.line)
 }
 
 expect order_of("last 4") == []

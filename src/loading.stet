@@ -50,11 +50,11 @@ pub spec fn are_amounts_for(amounts: Map<Well, Int>, transfers: [Transfer], coun
 // Nobody is told to pour into a trough that the tips' rule takes to be empty.
 pub proof fn empty_troughs_need_none(worklist: Worklist) {
   claim if amounts_to_pour(worklist.transfers) returns amounts {
-    every trough, _ in amounts { not worklist.empty_trays.has(trough.tray) }
+    every trough, _ in amounts { not worklist.trays.empty.has(trough.tray) }
   }
 
   prove every done in 0..=worklist.transfers.size, well: Well {
-    if worklist.empty_trays.has(well.tray) { net_gain(worklist.transfers[..done], well) >= 0 }
+    if worklist.trays.empty.has(well.tray) { net_gain(worklist.transfers[..done], well) >= 0 }
   }
 }
 

@@ -69,7 +69,7 @@ type Failure { cause: Cause, message: Text }
 fn read_worklist(path: Path) -> Worklist {
   text = io.read_text(path) catch e { fail Failure { cause: :bad_operand, message: "{e}" } }
   worklist = Worklist.parse(text) catch e {
-    fail Failure { cause: :bad_worklist, message: "line {e.line}: {e.problem.message}" }
+    fail Failure { cause: :bad_worklist, message: "line {e.line}: {e.problem}" }
   }
 
   if worklist.transfers.is_empty() {

@@ -1,6 +1,7 @@
 // What a worklist's lines mean, for claims. It's written from README.md, and shares nothing with
 // the parser but std's reading of lines, words and digits.
 import ./transfer { Transfer, Tray, Well }
+import ./worklist { Keyword, Trays }
 
 // A comment runs from # to the end of the line.
 pub spec fn words_of(line: [u8]) -> List<List<u8>> { line[..line.find_or_end('#')].word_list() }
@@ -38,28 +39,22 @@ pub spec fn spells_well(word: [u8], well: Well) -> Bool {
 
 pub spec fn is_blank(line: [u8]) -> Bool { words_of(line).size == 0 }
 
-// As in `empty 2`.
-pub spec fn declares_empty(line: [u8], tray: Tray) -> Bool {
-  words_of(line) is [keyword, number] and keyword == "empty".bytes and spells_number(number, tray)
+spec fn spelling(keyword: Keyword) -> [u8] {
+  match keyword {
+    :empty => "empty".bytes
+    :troughs => "troughs".bytes
+    :last => "last".bytes
+  }
 }
 
-// As in `troughs 1`.
-pub spec fn declares_troughs(line: [u8], tray: Tray) -> Bool {
-  words_of(line) is [keyword, number] and keyword == "troughs".bytes and spells_number(number, tray)
-}
-
-// As in `last 4`.
-pub spec fn declares_last(line: [u8], tray: Tray) -> Bool {
-  words_of(line) is [keyword, number] and keyword == "last".bytes and spells_number(number, tray)
-}
-
-pub spec fn declares(line: [u8], tray: Tray) -> Bool {
-  declares_empty(line, tray) or declares_troughs(line, tray) or declares_last(line, tray)
+// As in `empty 2`, `troughs 1` or `last 4`.
+pub spec fn declares(line: [u8], keyword: Keyword, tray: Tray) -> Bool {
+  words_of(line) is [word, number] and word == spelling(keyword) and spells_number(number, tray)
 }
 
 // It's a well on a tray that these lines declare to hold troughs, or a trough on any other.
 pub spec fn is_misnamed(well: Well, lines: [Str]) -> Bool {
-  well.is_trough != any line in lines { declares_troughs(line, well.tray) }
+  well.is_trough != any line in lines { declares(line, :troughs, well.tray) }
 }
 
 // As in `1:A1 -> 2:B3 50`.
@@ -73,37 +68,35 @@ pub spec fn asks_for(line: [u8], transfer: Transfer) -> Bool {
 
 pub spec fn is_malformed(line: [u8]) -> Bool {
   not is_blank(line)
-    and (every tray: Tray { not declares(line, tray) })
+    and (every keyword: Keyword, tray: Tray { not declares(line, keyword, tray) })
     and every transfer: Transfer { not asks_for(line, transfer) }
+}
+
+spec fn is_declared(trays: Trays, keyword: Keyword, tray: Tray) -> Bool {
+  match keyword {
+    :empty => trays.empty.has(tray)
+    :troughs => trays.troughs.has(tray)
+    :last => trays.last.has(tray)
+  }
 }
 
 // These are the trays and the transfers that the lines have, and nothing else. No line is skipped
 // unless it's blank, none is read twice, and they stay in order.
-pub spec fn is_reading_of(
-  lines: [Str],
-  empty_trays: [Tray],
-  trough_trays: [Tray],
-  last_trays: [Tray],
-  transfers: [Transfer],
-) -> Bool {
-  (every tray in empty_trays {
-    any line in lines { declares_empty(line, tray) }
+pub spec fn is_reading_of(lines: [Str], trays: Trays, transfers: [Transfer]) -> Bool {
+  (every keyword: Keyword, tray: Tray {
+    if is_declared(trays, keyword, tray) {
+      any line in lines { declares(line, keyword, tray) }
+    }
   })
-    and (every tray in trough_trays {
-      any line in lines { declares_troughs(line, tray) }
-    })
-    and (every tray in last_trays {
-      any line in lines { declares_last(line, tray) }
-    })
     and (every transfer in transfers {
       1 <= transfer.line <= lines.size and asks_for(lines[transfer.line - 1], transfer)
     })
     and (every at in 1..transfers.size { transfers[at - 1].line < transfers[at].line })
     and every index, line in lines {
       is_blank(line)
-        or (any tray in empty_trays { declares_empty(line, tray) })
-        or (any tray in trough_trays { declares_troughs(line, tray) })
-        or (any tray in last_trays { declares_last(line, tray) })
+        or (any keyword: Keyword, tray: Tray {
+          declares(line, keyword, tray) and is_declared(trays, keyword, tray)
+        })
         or any transfer in transfers { transfer.line == index + 1 }
     }
 }

@@ -67,7 +67,7 @@ spec fn is_no_worse(plan: Plan, other: Plan, last_trays: [Tray]) -> Bool {
 
 // Takes the transfers by round if that costs less, and otherwise as listed.
 pub fn Plan.new(worklist: Worklist) -> Plan {
-  claim result.empty_trays == worklist.empty_trays
+  claim result.empty_trays == worklist.trays.empty
   claim if worklist.transfers.size > 0 { result.moves.size > 0 } by {
     prove delivered(worklist.transfers, none, none, worklist.transfers[0].line) > 0
   }
@@ -80,36 +80,36 @@ pub fn Plan.new(worklist: Worklist) -> Plan {
 
   // Nothing follows a move from a last tray but more of those, and what has to wait for them.
   claim any first in 0..=result.moves.size {
-    end_with_group(result.moves, first, worklist.last_trays)
+    end_with_group(result.moves, first, worklist.trays.last)
   }
 
-  claim (result.interruption is not none) == is_interrupted(result.moves, worklist.last_trays)
+  claim (result.interruption is not none) == is_interrupted(result.moves, worklist.trays.last)
   claim if result.interruption is some(found) {
-    describes(found, result.moves, worklist.last_trays)
+    describes(found, result.moves, worklist.trays.last)
   }
 
   // Neither order would take fewer moves.
   claim result.moves.size
-    <= combine(put_last(volumes.split(worklist.transfers), worklist.last_trays)).size
+    <= combine(put_last(volumes.split(worklist.transfers), worklist.trays.last)).size
   claim result.moves.size
     <= combine(
-      put_last(volumes.split(rounds.by_round(worklist.transfers)), worklist.last_trays)
+      put_last(volumes.split(rounds.by_round(worklist.transfers)), worklist.trays.last)
     ).size
 
   // Nor would either save tips, or keep the last trays' moves together at no cost.
   claim is_no_worse(
     result,
-    plan_for(worklist.transfers, worklist.empty_trays, worklist.last_trays),
-    worklist.last_trays,
+    plan_for(worklist.transfers, worklist.trays.empty, worklist.trays.last),
+    worklist.trays.last,
   )
   claim is_no_worse(
     result,
-    plan_for(rounds.by_round(worklist.transfers), worklist.empty_trays, worklist.last_trays),
-    worklist.last_trays,
+    plan_for(rounds.by_round(worklist.transfers), worklist.trays.empty, worklist.trays.last),
+    worklist.trays.last,
   )
 
-  as_listed = plan_for(worklist.transfers, worklist.empty_trays, worklist.last_trays)
+  as_listed = plan_for(worklist.transfers, worklist.trays.empty, worklist.trays.last)
   by_round =
-    plan_for(rounds.by_round(worklist.transfers), worklist.empty_trays, worklist.last_trays)
+    plan_for(rounds.by_round(worklist.transfers), worklist.trays.empty, worklist.trays.last)
   if by_round.cost() < as_listed.cost() { by_round } else { as_listed }
 }

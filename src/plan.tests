@@ -11,7 +11,7 @@ fn outline(lines: Str) -> Text { Plan(parsed(lines)).outline() }
 
 fn listed_plan(lines: Str) -> Plan {
   worklist = parsed(lines)
-  plan_for(worklist.transfers, worklist.empty_trays, worklist.last_trays)
+  plan_for(worklist.transfers, worklist.trays.empty, worklist.trays.last)
 }
 
 // Describes each move by its lines and volume, with a star if it begins with new tips.

@@ -17,22 +17,22 @@ import ./worklist { Worklist }
 pub proof fn run_file_keeps_the_rules(worklist: Worklist) {
   claim if Plan(worklist) returns plan and encode(plan) returns file {
     after_file(file) is some(robot)
-      and keeps_samples_apart(robot.trips, worklist.empty_trays, worklist.trough_trays)
+      and keeps_samples_apart(robot.trips, worklist.trays.empty, worklist.trays.troughs)
       and (every trip in robot.trips { trip.microliters <= 200 })
       and delivers_what_was_asked(robot.trips, worklist)
   }
 
   if Plan(worklist) returns plan and encode(plan) returns file and after_file(file) is some(robot) {
     moves_suit_their_trays(plan.moves, worklist)
-    samples_stay_apart(robot, plan, worklist.trough_trays)
+    samples_stay_apart(robot, plan, worklist.trays.troughs)
     worklist_is_delivered(robot.trips, plan.moves, worklist)
   }
 }
 
 spec fn delivers_what_was_asked(trips: [Trip], worklist: Worklist) -> Bool {
   every from: Well, to: Well {
-    if is_on_its_tray(from, worklist.trough_trays) and is_on_its_tray(to, worklist.trough_trays) {
-      received(trips, from, to, worklist.trough_trays)
+    if is_on_its_tray(from, worklist.trays.troughs) and is_on_its_tray(to, worklist.trays.troughs) {
+      received(trips, from, to, worklist.trays.troughs)
         == delivered(worklist.transfers, from, to, Int.max_value())
     }
   }
@@ -44,8 +44,8 @@ pub proof fn troughs_get_just_enough(worklist: Worklist) {
       and encode(plan) returns file
       and amounts_to_pour(worklist.transfers) returns amounts {
     after_file(file) is some(robot) and every trough: Well {
-      if trough.is_trough and is_on_its_tray(trough, worklist.trough_trays) {
-        is_just_enough(amounts.get(trough) else 0, robot.trips, trough, worklist.trough_trays)
+      if trough.is_trough and is_on_its_tray(trough, worklist.trays.troughs) {
+        is_just_enough(amounts.get(trough) else 0, robot.trips, trough, worklist.trays.troughs)
       }
     }
   }
@@ -56,8 +56,8 @@ pub proof fn troughs_get_just_enough(worklist: Worklist) {
       and after_file(file) is some(robot) {
     moves_suit_their_trays(plan.moves, worklist)
     prove every trough: Well {
-      if trough.is_trough and is_on_its_tray(trough, worklist.trough_trays) {
-        is_just_enough(amounts.get(trough) else 0, robot.trips, trough, worklist.trough_trays)
+      if trough.is_trough and is_on_its_tray(trough, worklist.trays.troughs) {
+        is_just_enough(amounts.get(trough) else 0, robot.trips, trough, worklist.trays.troughs)
       }
     } by {
       amounts_suit_the_moves(amounts, worklist.transfers, plan.moves, trough)
@@ -66,7 +66,7 @@ pub proof fn troughs_get_just_enough(worklist: Worklist) {
         plan.moves,
         trough,
         amounts.get(trough) else 0,
-        worklist.trough_trays,
+        worklist.trays.troughs,
       )
     }
   }
@@ -92,11 +92,11 @@ spec fn is_just_enough(amount: Int, trips: [Trip], trough: Well, trough_trays: [
 pub proof fn warning_is_true(worklist: Worklist) {
   claim if Plan(worklist) returns plan and encode(plan) returns file {
     after_file(file) is some(robot)
-      and is_right_warning(plan.interruption, robot.trips, worklist.last_trays)
+      and is_right_warning(plan.interruption, robot.trips, worklist.trays.last)
   }
 
   if Plan(worklist) returns plan and encode(plan) returns file and after_file(file) is some(robot) {
-    sources_agree(robot.trips, plan.moves, worklist.last_trays)
+    sources_agree(robot.trips, plan.moves, worklist.trays.last)
   }
 }
 
@@ -158,10 +158,10 @@ spec fn suit_their_trays(moves: [Move], trough_trays: [Tray]) -> Bool {
 // A transfer in a move delivers something, so the worklist has one between the same wells.
 proof fn moves_suit_their_trays(moves: [Move], worklist: Worklist) {
   require are_moves_for(moves, worklist.transfers)
-  claim suit_their_trays(moves, worklist.trough_trays)
+  claim suit_their_trays(moves, worklist.trays.troughs)
 
   prove every move in moves, transfer in move.transfers {
-    suits_its_trays(transfer, worklist.trough_trays)
+    suits_its_trays(transfer, worklist.trays.troughs)
   } by {
     prove delivered(move.transfers, transfer.from, transfer.to, transfer.line) > 0
     prove moved(moves, transfer.from, transfer.to, transfer.line) > 0
@@ -173,12 +173,12 @@ proof fn moves_suit_their_trays(moves: [Move], worklist: Worklist) {
 
 proof fn worklist_is_delivered(trips: [Trip], moves: [Move], worklist: Worklist) {
   require are_moves_for(moves, worklist.transfers)
-    and suit_their_trays(moves, worklist.trough_trays)
+    and suit_their_trays(moves, worklist.trays.troughs)
   require trips.size == moves.size
   require every at in 0..trips.size { makes(trips[at], moves[at]) }
   claim delivers_what_was_asked(trips, worklist)
 
-  trough_trays = worklist.trough_trays
+  trough_trays = worklist.trays.troughs
   prove every from: Well, to: Well {
     if is_on_its_tray(from, trough_trays) and is_on_its_tray(to, trough_trays) {
       received(trips, from, to, trough_trays) == moved(moves, from, to, Int.max_value())

@@ -3,7 +3,7 @@ import ./moves { combine }
 
 fn changes_for(lines: Str) -> List<Bool> {
   worklist = parsed(lines)
-  changes(combine(worklist.transfers), worklist.empty_trays)
+  changes(combine(worklist.transfers), worklist.trays.empty)
 }
 
 test "one tip fills an empty tray from one source" {

@@ -1,20 +1,32 @@
 // Reads what the user asks the robot to do: a list of transfers between wells.
 import ./notation {
-  asks_for, declares, declares_empty, declares_last, declares_troughs, has_line_break, is_blank,
-  is_malformed, is_misnamed, is_reading_of, spells_number, spells_well,
+  asks_for, declares, has_line_break, is_blank, is_malformed, is_misnamed, is_reading_of,
+  spells_number, spells_well,
 }
 import ./transfer { Microliters, Transfer, Tray, Well, is_in_order, net_gain, suits_its_trays }
 
-pub type Worklist {
-  // Any other tray is taken to start with a different sample in each well.
-  pub readonly empty_trays: List<Tray>,
-  pub readonly trough_trays: List<Tray>,  // These hold twelve troughs in place of wells.
-  pub readonly last_trays: List<Tray>,    // Transfers from these are made after the rest.
-  pub readonly transfers: List<Transfer>,
+// A line such as `empty 2` declares a tray, and begins with the name of one of these.
+pub type Keyword = empty | troughs | last
+
+// The trays that a worklist declares with each keyword.
+pub data Trays {
+  empty: List<Tray> = [],    // Any other is taken to start with a different sample in each well.
+  troughs: List<Tray> = [],  // These hold twelve troughs in place of wells.
+  last: List<Tray> = [],     // Transfers from these are made after the rest.
 }
-  claim every transfer in @transfers { suits_its_trays(transfer, @trough_trays) }
+
+fn Trays.declare(edit self, keyword: Keyword, tray: Tray) {
+  match keyword {
+    :empty => @empty.push_unique(tray)
+    :troughs => @troughs.push_unique(tray)
+    :last => @last.push_unique(tray)
+  }
+}
+
+pub type Worklist { pub readonly trays: Trays, pub readonly transfers: List<Transfer> }
+  claim every transfer in @transfers { suits_its_trays(transfer, @trays.troughs) }
   claim is_in_order(@transfers)
-  claim never_runs_dry(@empty_trays, @transfers)
+  claim never_runs_dry(@trays.empty, @transfers)
 
 // No transfer draws more than a well that started empty holds by then.
 spec fn never_runs_dry(empty_trays: [Tray], transfers: [Transfer]) -> Bool {
@@ -25,20 +37,35 @@ spec fn never_runs_dry(empty_trays: [Tray], transfers: [Transfer]) -> Bool {
   }
 }
 
-pub table Problem | message: LogLine {
-  bad_line        | "expected a transfer such as '1:A1 -> 2:B3 50', or 'empty', 'troughs' or 'last' and one tray"
-  hidden_line     | "a comment has a line break inside it, but lines have to end with LF or CR LF"
-  bad_tray        | "a tray is a number from 1 to 255"
-  bad_well        | "a well is a tray and a place from A1 to H12, such as 2:B3"
-  bad_trough      | "a trough is a tray and a place from T1 to T12, such as 1:T3"
-  needs_trough    | "a tray of troughs has no wells, so its places are T1 to T12"
-  needs_well      | "a trough is named on a tray that no earlier 'troughs' line declares"
-  bad_volume      | "a volume is a whole number of microliters from 1 to 65535"
-  same_well       | "a well can't be transferred to itself"
-  late_empty      | "'empty' has to come before the first transfer"
-  late_troughs    | "'troughs' has to come before the first transfer"
-  late_last       | "'last' has to come before the first transfer"
-  too_little      | "the source starts empty, and doesn't hold that much by this line"
+pub type Problem =
+  | bad_line
+  | hidden_line
+  | bad_tray
+  | bad_well
+  | bad_trough
+  | needs_trough
+  | needs_well
+  | bad_volume
+  | same_well
+  | late(Keyword)
+  | too_little
+
+pub Problem is Shown {
+  fn text(self) -> Text {
+    match self {
+      :bad_line => "expected a transfer such as '1:A1 -> 2:B3 50', or 'empty', 'troughs' or 'last' and one tray"
+      :hidden_line => "a comment has a line break inside it, but lines have to end with LF or CR LF"
+      :bad_tray => "a tray is a number from 1 to 255"
+      :bad_well => "a well is a tray and a place from A1 to H12, such as 2:B3"
+      :bad_trough => "a trough is a tray and a place from T1 to T12, such as 1:T3"
+      :needs_trough => "a tray of troughs has no wells, so its places are T1 to T12"
+      :needs_well => "a trough is named on a tray that no earlier 'troughs' line declares"
+      :bad_volume => "a volume is a whole number of microliters from 1 to 65535"
+      :same_well => "a well can't be transferred to itself"
+      :late(keyword) => "'{keyword.name}' has to come before the first transfer"
+      :too_little => "the source starts empty, and doesn't hold that much by this line"
+    }
+  }
 }
 
 pub data BadLine { line: Int, problem: Problem }
@@ -81,34 +108,33 @@ fn hides_a_line(remark: Str) -> Bool {
   line_breaks.any(mark => remark.cut_text(mark).1 is some(rest) and not rest.is_blank())
 }
 
-type Entry = blank | empty(Tray) | troughs(Tray) | last(Tray) | transfer(Transfer)
+type Entry = blank | declaration(Keyword, Tray) | transfer(Transfer)
 
 fn parse_entry(text: Str, line: Int) -> Entry {
   claim if succeeds {
     match result {
       :blank => is_blank(text)
-      :empty(tray) => declares_empty(text, tray)
-      :troughs(tray) => declares_troughs(text, tray)
-      :last(tray) => declares_last(text, tray)
+      :declaration(keyword, tray) => declares(text, keyword, tray)
       :transfer(transfer) => transfer.line == line and asks_for(text, transfer)
     }
   }
 
   claim if fails Problem.hidden_line { has_line_break(text) } else if fails { is_malformed(text) }
-  claim not fails Problem.late_empty
-    and not fails Problem.late_troughs
-    and not fails Problem.late_last
-  claim not fails Problem.needs_trough and not fails Problem.needs_well
-  claim never fails Problem.too_little
+
+  // These problems depend on other lines.
+  claim if fails Problem(problem) {
+    problem is not :late(_) | :needs_trough | :needs_well | :too_little
+  }
 
   (content, comment) = text.cut('#')
   if comment is some(remark) and hides_a_line(remark) { fail Problem.hidden_line }
 
   match content.words().list() {
     [] => :blank
-    ["empty", tray] => :empty(parse_tray(tray))
-    ["troughs", tray] => :troughs(parse_tray(tray))
-    ["last", tray] => :last(parse_tray(tray))
+    [word, tray] => {
+      keyword = Keyword.from_name(word) else fail Problem.bad_line
+      :declaration(keyword, parse_tray(tray))
+    }
     [source, "->", target, volume] => {
       (from, to) = (parse_well(source), parse_well(target))
       if from == to { fail Problem.same_well }
@@ -158,16 +184,12 @@ pub fn Worklist.parse(text: Str) -> Worklist {
   spec all_lines = text.trim_prefix("\u{feff}").lines()
 
   // Both writers work from this one reading, so the comparison can't catch a mistake in it.
-  claim if succeeds {
-    is_reading_of(
-      all_lines, result.empty_trays, result.trough_trays, result.last_trays, result.transfers,
-    )
-  }
+  claim if succeeds { is_reading_of(all_lines, result.trays, result.transfers) }
 
   // What's declared of a tray after a transfer might not have been so for that transfer.
   claim if succeeds {
-    every at, line in all_lines, transfer in result.transfers, tray: Tray {
-      if declares(line, tray) { at + 1 < transfer.line }
+    every at, line in all_lines, transfer in result.transfers, keyword: Keyword, tray: Tray {
+      if declares(line, keyword, tray) { at + 1 < transfer.line }
     }
   }
 
@@ -175,11 +197,7 @@ pub fn Worklist.parse(text: Str) -> Worklist {
   claim if fails BadLine { line, problem } {
     1 <= line <= all_lines.size and match problem {
       :hidden_line => has_line_break(all_lines[line - 1])
-      :late_empty => (any tray: Tray { declares_empty(all_lines[line - 1], tray) })
-        and any earlier in all_lines[..line - 1], transfer: Transfer { asks_for(earlier, transfer) }
-      :late_troughs => (any tray: Tray { declares_troughs(all_lines[line - 1], tray) })
-        and any earlier in all_lines[..line - 1], transfer: Transfer { asks_for(earlier, transfer) }
-      :late_last => (any tray: Tray { declares_last(all_lines[line - 1], tray) })
+      :late(keyword) => (any tray: Tray { declares(all_lines[line - 1], keyword, tray) })
         and any earlier in all_lines[..line - 1], transfer: Transfer { asks_for(earlier, transfer) }
       :needs_trough | :needs_well => any transfer: Transfer {
         asks_for(all_lines[line - 1], transfer)
@@ -191,30 +209,27 @@ pub fn Worklist.parse(text: Str) -> Worklist {
     }
   }
 
-  var empty_trays = List<Tray>(), trough_trays = List<Tray>(), last_trays = List<Tray>()
-  var transfers = List<Transfer>()
+  var trays = Trays {}, transfers = List<Transfer>()
   lines = text.trim_prefix("\u{feff}").lines()
   for index, entry_text in lines {
-    invariant is_reading_of(lines[..index], empty_trays, trough_trays, last_trays, transfers)
+    invariant is_reading_of(lines[..index], trays, transfers)
 
     line = index + 1
     entry = parse_entry(entry_text, line) catch problem { fail BadLine { line, problem } }
     match entry {
       :blank => {}
-      // Further down, it could be mistaken for a step that swaps the tray for an empty one.
-      :empty(_) if not transfers.is_empty() => fail BadLine { line, problem: :late_empty }
-      :empty(tray) => empty_trays.push_unique(tray)
-      :troughs(_) if not transfers.is_empty() => fail BadLine { line, problem: :late_troughs }
-      :troughs(tray) => trough_trays.push_unique(tray)
-      :last(_) if not transfers.is_empty() => fail BadLine { line, problem: :late_last }
-      :last(tray) => last_trays.push_unique(tray)
+      :declaration(keyword, tray) => {
+        // Further down, it could be mistaken for a step, such as swapping in an empty tray.
+        if not transfers.is_empty() { fail BadLine { line, problem: :late(keyword) } }
+        trays.declare(keyword, tray)
+      }
       :transfer(transfer) => {
-        check_kinds(trough_trays, transfer)
+        check_kinds(trays.troughs, transfer)
         transfers.push(transfer)
       }
     }
   }
 
-  check_volumes(empty_trays, transfers)
-  Worklist { empty_trays, trough_trays, last_trays, transfers }
+  check_volumes(trays.empty, transfers)
+  Worklist { trays, transfers }
 }

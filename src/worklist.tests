@@ -2,22 +2,22 @@ test "a worklist has empty trays, transfers, comments and blank lines" {
   worklist = Worklist.parse("\u{feff}empty 2\r\nempty 2\n\n# Buffer\n\t1:a01  -> 2:H12 50 # last")
   from = Well { tray: 1, row: 0, column: 0 }
   to = Well { tray: 2, row: 7, column: 11 }
-  expect worklist.empty_trays == [2]
+  expect worklist.trays.empty == [2]
   expect worklist.transfers == [Transfer { line: 5, from, to, microliters: 50 }]
 }
 
 test "a tray may hold troughs, and be empty too" {
   start = each("troughs 1\nempty 1\ntroughs 01", "empty 1\ntroughs 1 # waste\ntroughs 1")
   worklist = Worklist.parse("{start}\n2:B1 -> 1:t012 50")
-  expect worklist.empty_trays == [1] and worklist.trough_trays == [1]
+  expect worklist.trays.empty == [1] and worklist.trays.troughs == [1]
   expect worklist.transfers[0].to == Well { tray: 1, row: 0, column: 11, is_trough: true }
 }
 
 test "any tray may go last, and be named more than once" {
   worklist =
     Worklist.parse("last 4\ntroughs 4\nlast 255 # unused\nempty 4\nlast 04\n1:A1 -> 4:T1 5")
-  expect worklist.last_trays == [4, 255]
-  expect worklist.empty_trays == [4] and worklist.trough_trays == [4]
+  expect worklist.trays.last == [4, 255]
+  expect worklist.trays.empty == [4] and worklist.trays.troughs == [4]
 }
 
 // The lines that declare the trays on which these transfers name troughs.
@@ -113,7 +113,7 @@ test refusal {
   "1:A1 -> 2:A1 65536"                => (1, :bad_volume)
   "1:A1 -> 2:A1 99999999999999999999" => (1, :bad_volume)
   "1:A1 -> 1:a01 5"                   => (1, :same_well)
-  "1:A1 -> 2:A1 5\nempty 3"           => (2, :late_empty)
+  "1:A1 -> 2:A1 5\nempty 3"           => (2, :late(:empty))
   "troughs"                           => (1, :bad_line)
   "troughs 1 2"                       => (1, :bad_line)
   "troughs 256"                       => (1, :bad_tray)
@@ -125,13 +125,13 @@ test refusal {
   "troughs 1\n1:A3 -> 2:B1 5\nx"      => (2, :needs_trough)
   "troughs 1\n1:T1 -> 2:T3 5"         => (2, :needs_well)
   "1:T1 -> 2:A1 5\ntroughs 1"         => (1, :needs_well)
-  "1:A1 -> 2:A1 5\ntroughs 3"         => (2, :late_troughs)
+  "1:A1 -> 2:A1 5\ntroughs 3"         => (2, :late(:troughs))
   "last"                              => (1, :bad_line)
   "last 1 2"                          => (1, :bad_line)
   "last 0"                            => (1, :bad_tray)
   "last 256"                          => (1, :bad_tray)
   "last 1,2"                          => (1, :bad_tray)
-  "last 4\n1:A1 -> 2:A1 5\nlast 4"    => (3, :late_last)
+  "last 4\n1:A1 -> 2:A1 5\nlast 4"    => (3, :late(:last))
 }
 
 test "transfers aren't lost in a comment if lines end with a lone CR" {
