@@ -13,9 +13,11 @@ import ./robot {
 }
 import ./run_file { encode, has_followed, makes }
 import ./tips { adds_to, draws_with }
-import ./transfer { Transfer, Tray, Well, delivered, is_on_its_tray, suits_its_trays }
+import ./transfer { Tray, Well, delivered, is_on_its_tray, suits_its_trays }
 import ./worklist { Worklist }
 
+// The robot accepts the file, no tip carries anything over or holds too much, and each well
+// receives what was asked for.
 pub proof fn run_file_keeps_the_rules(worklist: Worklist) {
   claim if Plan(worklist) returns plan and encode(plan) returns file {
     after_file(file) is some(robot)
@@ -57,20 +59,7 @@ pub proof fn troughs_get_just_enough(worklist: Worklist) {
       and amounts_to_pour(worklist.transfers) returns amounts
       and after_file(file) is some(robot) {
     moves_suit_their_trays(plan.moves, worklist)
-    prove every trough: Well {
-      if trough.is_trough and is_on_its_tray(trough, worklist.trays.troughs) {
-        is_just_enough(amounts.get(trough) else 0, robot.trips, trough, worklist.trays.troughs)
-      }
-    } by {
-      amounts_suit_the_moves(amounts, worklist.transfers, plan.moves, trough)
-      levels_agree(
-        robot.trips,
-        plan.moves,
-        trough,
-        amounts.get(trough) else 0,
-        worklist.trays.troughs,
-      )
-    }
+    amounts_suit_the_trips(amounts, robot.trips, plan.moves, worklist)
   }
 }
 

@@ -1,13 +1,43 @@
 // Carries what's claimed of a plan's moves over to the trips that the robot makes.
 part of rules
 
+// Each trip makes its move.
+spec fn are_trips_for(trips: [Trip], moves: [Move]) -> Bool {
+  trips.size == moves.size and every at in 0..trips.size { makes(trips[at], moves[at]) }
+}
+
+spec fn suit_their_trays(moves: [Move], trough_trays: [Tray]) -> Bool {
+  every move in moves, transfer in move.transfers { suits_its_trays(transfer, trough_trays) }
+}
+
 proof fn sources_agree(trips: [Trip], moves: [Move], trays: [Tray]) {
-  require trips.size == moves.size
-  require every at in 0..trips.size { makes(trips[at], moves[at]) }
+  require are_trips_for(trips, moves)
   claim every at in 0..trips.size { is_from(trips[at], trays) == draws_from(moves[at], trays) }
   claim every end in 0..=trips.size, start in 0..=end {
     trips[start..end].count(trip => not is_from(trip, trays))
       == moves[start..end].count(move => not draws_from(move, trays))
+  }
+}
+
+proof fn amounts_suit_the_trips(
+  amounts: Map<Well, Int>,
+  trips: [Trip],
+  moves: [Move],
+  worklist: Worklist,
+) {
+  spec trough_trays = worklist.trays.troughs
+
+  require are_amounts_for(amounts, worklist.transfers, worklist.transfers.size)
+  require are_moves_for(moves, worklist.transfers) and draws_wait(moves) and additions_wait(moves)
+  require suit_their_trays(moves, trough_trays) and are_trips_for(trips, moves)
+
+  claim every trough: Well {
+    if trough.is_trough and is_on_its_tray(trough, trough_trays) {
+      is_just_enough(amounts.get(trough) else 0, trips, trough, trough_trays)
+    }
+  } by {
+    amounts_suit_the_moves(amounts, worklist.transfers, moves, trough)
+    levels_agree(trips, moves, trough, amounts.get(trough) else 0, trough_trays)
   }
 }
 
@@ -19,18 +49,13 @@ proof fn levels_agree(
   trough_trays: [Tray],
 ) {
   require suit_their_trays(moves, trough_trays) and is_on_its_tray(trough, trough_trays)
-  require trips.size == moves.size
-  require every at in 0..trips.size { makes(trips[at], moves[at]) }
+  require are_trips_for(trips, moves)
   claim every at in 0..trips.size {
     level(amount, trips, at, trough, trough_trays) == left_after(moves, at, trough, amount)
   } by {
     trips_deliver(trips[..at], moves[..at], none, trough, trough_trays)
     trips_deliver(trips[..at + 1], moves[..at + 1], trough, none, trough_trays)
   }
-}
-
-spec fn suit_their_trays(moves: [Move], trough_trays: [Tray]) -> Bool {
-  every move in moves, transfer in move.transfers { suits_its_trays(transfer, trough_trays) }
 }
 
 // A transfer in a move delivers something, so the worklist has one between the same wells.
@@ -52,8 +77,7 @@ proof fn moves_suit_their_trays(moves: [Move], worklist: Worklist) {
 proof fn worklist_is_delivered(trips: [Trip], moves: [Move], worklist: Worklist) {
   require are_moves_for(moves, worklist.transfers)
     and suit_their_trays(moves, worklist.trays.troughs)
-  require trips.size == moves.size
-  require every at in 0..trips.size { makes(trips[at], moves[at]) }
+  require are_trips_for(trips, moves)
   claim delivers_what_was_asked(trips, worklist)
 
   trough_trays = worklist.trays.troughs
@@ -70,8 +94,7 @@ proof fn trips_deliver(trips: [Trip], moves: [Move], from: Well?, to: Well?, tro
   require suit_their_trays(moves, trough_trays)
   require if from is some(well) { is_on_its_tray(well, trough_trays) }
   require if to is some(well) { is_on_its_tray(well, trough_trays) }
-  require trips.size == moves.size
-  require every at in 0..trips.size { makes(trips[at], moves[at]) }
+  require are_trips_for(trips, moves)
   claim received(trips, from, to, trough_trays) == moved(moves, from, to, Int.max_value())
 
   if trips.size > 0 {
@@ -189,8 +212,7 @@ proof fn filled_only_from(
 ) {
   require suit_their_trays(moves, trough_trays)
   require is_on_its_tray(source, trough_trays) and is_on_its_tray(well, trough_trays)
-  require trips.size == moves.size
-  require every at in 0..trips.size { makes(trips[at], moves[at]) }
+  require are_trips_for(trips, moves)
   require every move in moves, other in move.transfers {
     if other.to == well { other.from == source }
   }
@@ -207,8 +229,7 @@ proof fn source_stays_unchanged(
 ) {
   require suit_their_trays(moves, trough_trays)
   require is_on_its_tray(source, trough_trays) and is_on_its_tray(well, trough_trays)
-  require trips.size == moves.size
-  require every at in 0..trips.size { makes(trips[at], moves[at]) }
+  require are_trips_for(trips, moves)
   require every later in 0..moves.size, earlier in 0..=later {
     not (adds_to(moves[earlier], well) and adds_to(moves[later], source))
   }
