@@ -1,8 +1,9 @@
 // Turns a worklist into what the robot will do. The rules of NOTES.md are claimed here.
 import ./interruption { Interruption, describes, find_interruption, is_interrupted }
 import ./last_group { put_last }
-import ./moves { Move, additions_wait, are_combined, combine, draws_wait, end_with_group, moved }
+import ./moves { Move, additions_wait, are_combined, draws_wait, end_with_group, moved }
 import ./rounds
+import ./schedule { combine }
 import ./tips { has_no_carryover, may_keep_tips }
 import ./transfer { Transfer, Tray, Well, delivered, is_in_turn }
 import ./volumes { tip_capacity }

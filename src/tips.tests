@@ -1,5 +1,5 @@
 import ./helpers { parsed }
-import ./moves { combine }
+import ./schedule { combine }
 
 fn changes_for(lines: Str) -> List<Bool> {
   worklist = parsed(lines)
