@@ -1,7 +1,8 @@
 // Works out how much has to be poured into each trough before a run.
 part proofs/loading
 
-import ./moves { Move, additions_wait, are_moves_for, draws_wait, moved }
+import ./move_rules { additions_wait, are_moves_for, draws_wait, moved }
+import ./moves { Move }
 import ./transfer { Transfer, Well, delivered, goes, is_in_order, net_gain }
 import ./worklist { Worklist }
 

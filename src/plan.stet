@@ -1,7 +1,8 @@
 // Turns a worklist into what the robot will do. The rules of NOTES.md are claimed here.
 import ./interruption { Interruption, describes, find_interruption, is_interrupted }
 import ./last_group { put_last }
-import ./moves { Move, additions_wait, are_combined, draws_wait, end_with_group, moved }
+import ./move_rules { additions_wait, are_combined, draws_wait, end_with_group, moved }
+import ./moves { Move }
 import ./rounds
 import ./schedule { combine }
 import ./tips { has_no_carryover, may_keep_tips }

@@ -5,7 +5,8 @@ part proofs/rules
 
 import ./interruption { Interruption, draws_from }
 import ./loading { amounts_suit_the_moves, amounts_to_pour, are_amounts_for, left_after }
-import ./moves { Move, additions_wait, are_moves_for, draws_wait, moved }
+import ./move_rules { additions_wait, are_moves_for, draws_wait, moved }
+import ./moves { Move }
 import ./plan { Plan }
 import ./robot {
   Robot, Trip, after_file, carried, fills, is_source_unchanged, is_filled_only_from,

@@ -2,10 +2,11 @@
 part proofs/schedule
 
 import ./last_group { is_group_from }
-import ./moves {
-  Move, additions_wait, are_combined, are_moves_for, draws_wait, end_with_group, holds_up,
-  lines_up_with, moved,
+import ./move_rules {
+  additions_wait, are_combined, are_moves_for, draws_wait, end_with_group, holds_up, lines_up_with,
+  moved,
 }
+import ./moves { Move }
 import ./transfer { Microliters, Transfer, Tray, Well, delivered, is_in_turn, must_take_turns }
 
 // What a transfer asks of the head, apart from which tip to use. The head is rigid and has one
