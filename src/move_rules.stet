@@ -7,7 +7,8 @@ pub spec fn moved(moves: [Move], from: Well?, to: Well?, last_line: Int) -> Int 
   moves.sum(move => delivered(move.transfers, from, to, last_line))
 }
 
-// Up to every line, the moves deliver just what the transfers ask for.
+// The moves deliver just what the transfers ask for. That holds up to every line, so the lines by
+// which the rules below order the moves' transfers are really the worklist's.
 pub spec fn are_moves_for(moves: [Move], transfers: [Transfer]) -> Bool {
   every from: Well?, to: Well?, line: Int {
     moved(moves, from, to, line) == delivered(transfers, from, to, line)

@@ -1,12 +1,13 @@
-// Turns a worklist into what the robot will do. The rules of NOTES.md are claimed here.
+// Turns a worklist into what the robot will do, by planning it in two orders and keeping the
+// better. The claims here are about moves. rules.stet carries them over to the run file.
 import ./interruption { Interruption, describes, find_interruption, is_interrupted }
 import ./last_group { put_last }
-import ./move_rules { additions_wait, are_combined, draws_wait, end_with_group, moved }
+import ./move_rules { additions_wait, are_combined, are_moves_for, draws_wait, end_with_group }
 import ./moves { Move }
 import ./rounds
 import ./schedule { combine }
 import ./tips { has_no_carryover, may_keep_tips }
-import ./transfer { Transfer, Tray, Well, delivered, is_in_turn }
+import ./transfer { Tray, delivered }
 import ./volumes { tip_capacity }
 import ./worklist { Worklist }
 
@@ -27,20 +28,46 @@ pub type Plan {
     every transfer in move.transfers { transfer.microliters <= tip_capacity }
   }
 
-// Splits and combines the transfers, taking them in the order given, but the last group last.
-fn plan_for(transfers: [Transfer], empty_trays: [Tray], last_trays: [Tray]) -> Plan {
-  proved require is_in_turn(transfers)
-  claim result.empty_trays == empty_trays
-  claim any first in 0..=result.moves.size { end_with_group(result.moves, first, last_trays) }
-  claim (result.interruption is not none) == is_interrupted(result.moves, last_trays)
-  claim if result.interruption is some(found) { describes(found, result.moves, last_trays) }
-  claim every from: Well?, to: Well?, line: Int {
-    moved(result.moves, from, to, line) == delivered(transfers, from, to, line)
+// Each well gets just what was asked for from each source. Nothing follows a move from a last tray
+// but more of those, and what has to wait for them, and any interruption is reported as it is.
+pub spec fn is_plan_for(plan: Plan, worklist: Worklist) -> Bool {
+  last_trays = worklist.trays.last
+  plan.empty_trays == worklist.trays.empty
+    and are_moves_for(plan.moves, worklist.transfers)
+    and (any first in 0..=plan.moves.size { end_with_group(plan.moves, first, last_trays) })
+    and (plan.interruption is not none) == is_interrupted(plan.moves, last_trays)
+    and if plan.interruption is some(found) { describes(found, plan.moves, last_trays) }
+}
+
+type Order = as_listed | by_round
+
+// Splits and combines the transfers, taking them in that order, but the last group last.
+fn plan_for(worklist: Worklist, order: Order) -> Plan {
+  claim is_plan_for(result, worklist)
+
+  // Plan.new's claim measures against this function, so this one pins down what it plans.
+  claim result.moves == combine(
+    put_last(
+      volumes.split(
+        if order == :by_round { rounds.by_round(worklist.transfers) } else { worklist.transfers }
+      ),
+      worklist.trays.last,
+    )
+  )
+
+  trays = worklist.trays
+  parts = match order {
+    :as_listed => volumes.split(worklist.transfers)
+    :by_round => volumes.split(rounds.by_round(worklist.transfers))
   }
 
-  moves = combine(put_last(volumes.split(transfers), last_trays))
-  tip_changes = tips.changes(moves, empty_trays)
-  Plan { empty_trays, moves, tip_changes, interruption: find_interruption(moves, last_trays) }
+  moves = combine(put_last(parts, trays.last))
+  Plan {
+    empty_trays: trays.empty,
+    moves,
+    tip_changes: tips.changes(moves, trays.empty),
+    interruption: find_interruption(moves, trays.last),
+  }
 }
 
 fn Plan.tip_count(self) -> Int {
@@ -69,49 +96,16 @@ spec fn is_no_worse(plan: Plan, other: Plan, last_trays: [Tray]) -> Bool {
 
 // Takes the transfers by round if that costs less, and otherwise as listed.
 pub fn Plan.new(worklist: Worklist) -> Plan {
-  claim result.empty_trays == worklist.trays.empty
+  claim is_plan_for(result, worklist)
+  claim every order: Order {
+    is_no_worse(result, plan_for(worklist, order), worklist.trays.last)
+  }
+
   claim if worklist.transfers.size > 0 { result.moves.size > 0 } by {
     prove delivered(worklist.transfers, none, none, worklist.transfers[0].line) > 0
   }
 
-  // Each well gets just what was asked for from each source. That holds up to every line, so the
-  // lines by which the claims above order the transfers are really the worklist's.
-  claim every from: Well?, to: Well?, line: Int {
-    moved(result.moves, from, to, line) == delivered(worklist.transfers, from, to, line)
-  }
-
-  // Nothing follows a move from a last tray but more of those, and what has to wait for them.
-  claim any first in 0..=result.moves.size {
-    end_with_group(result.moves, first, worklist.trays.last)
-  }
-
-  claim (result.interruption is not none) == is_interrupted(result.moves, worklist.trays.last)
-  claim if result.interruption is some(found) {
-    describes(found, result.moves, worklist.trays.last)
-  }
-
-  // Neither order would take fewer moves.
-  claim result.moves.size
-    <= combine(put_last(volumes.split(worklist.transfers), worklist.trays.last)).size
-  claim result.moves.size
-    <= combine(
-      put_last(volumes.split(rounds.by_round(worklist.transfers)), worklist.trays.last)
-    ).size
-
-  // Nor would either save tips, or keep the last trays' moves together at no cost.
-  claim is_no_worse(
-    result,
-    plan_for(worklist.transfers, worklist.trays.empty, worklist.trays.last),
-    worklist.trays.last,
-  )
-  claim is_no_worse(
-    result,
-    plan_for(rounds.by_round(worklist.transfers), worklist.trays.empty, worklist.trays.last),
-    worklist.trays.last,
-  )
-
-  as_listed = plan_for(worklist.transfers, worklist.trays.empty, worklist.trays.last)
-  by_round =
-    plan_for(rounds.by_round(worklist.transfers), worklist.trays.empty, worklist.trays.last)
+  as_listed = plan_for(worklist, :as_listed)
+  by_round = plan_for(worklist, :by_round)
   if by_round.cost() < as_listed.cost() { by_round } else { as_listed }
 }

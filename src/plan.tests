@@ -6,13 +6,11 @@ import ./run_file
 import ./slow_plan {
   is_slowly_interrupted, slow_tip_changes, slowly_by_round, slowly_combined, slowly_put_last,
 }
+import ./transfer { Transfer, Well }
 
 fn outline(lines: Str) -> Text { Plan(parsed(lines)).outline() }
 
-fn listed_plan(lines: Str) -> Plan {
-  worklist = parsed(lines)
-  plan_for(worklist.transfers, worklist.trays.empty, worklist.trays.last)
-}
+fn listed_plan(lines: Str) -> Plan { plan_for(parsed(lines), :as_listed) }
 
 // Describes each move by its lines and volume, with a star if it begins with new tips.
 fn Plan.outline(self) -> Text {
@@ -70,8 +68,10 @@ fn random_trays(edit rng: random.Rng) -> List<Tray> {
   trays.filter(_ => rng.below(2) == 0)
 }
 
-fn declarations(trough_trays: [Tray]) -> Text {
-  "empty 3" + trough_trays.map(tray => ", troughs {tray}").join("")
+fn declarations(trough_trays: [Tray], last_trays: [Tray] = []) -> Text {
+  "empty 3"
+    + trough_trays.map(tray => ", troughs {tray}").join("")
+    + last_trays.map(tray => ", last {tray}").join("")
 }
 
 test "large transfers that line up share each of their trips" {
@@ -169,11 +169,13 @@ test "a protocol takes no more moves for many rows than for one, however they're
 test "each part joins the first move that it can, and tips are kept by the rule" (seed: u64) {
   var rng = random.new(seed)
   trough_trays = random_trays(edit rng)
-  lines = "{declarations(trough_trays)}, {lines_for(random_transfers(edit rng, trough_trays))}"
-  listed = parsed(lines).transfers
-  transfers = if each(true, false) { listed } else { slowly_by_round(listed) }
+  lines = lines_for(random_transfers(edit rng, trough_trays))
   last_trays = if each(false, true) { random_trays(edit rng) } else { [] }
-  plan = plan_for(transfers, [3], last_trays)
+  worklist = parsed("{declarations(trough_trays, last_trays)}, {lines}")
+  listed = worklist.transfers
+  order = each(Order.all)
+  transfers = if order == :as_listed { listed } else { slowly_by_round(listed) }
+  plan = plan_for(worklist, order)
   moves = slowly_combined(slowly_put_last(transfers, listed, last_trays))
   expect plan.moves.map(move => move.transfers) == moves
   expect plan.tip_changes == slow_tip_changes(moves, [3])
@@ -184,7 +186,7 @@ test "the run file is the better of the list's own and the one for sorting it by
   trough_trays = if each(false, true) { random_trays(edit rng) } else { [] }
   (start, transfers) = (declarations(trough_trays), random_transfers(edit rng, trough_trays))
   last_trays = if each(false, true) { random_trays(edit rng) } else { [] }
-  lines = start + last_trays.map(tray => ", last {tray}").join("") + ", {lines_for(transfers)}"
+  lines = "{declarations(trough_trays, last_trays)}, {lines_for(transfers)}"
   listed_order = slowly_put_last(transfers, transfers, last_trays)
   round_order = slowly_put_last(slowly_by_round(transfers), transfers, last_trays)
   as_listed = run_file.encode(listed_plan("{start}, {lines_for(listed_order)}"))
