@@ -5,7 +5,7 @@
 import cli
 import io
 import system
-import ./comparison { compare }
+import ./comparison { Comparison, compare }
 import ./loading
 import ./plan { Plan }
 import ./report
@@ -102,48 +102,55 @@ fn may_replace(path: Path) -> Bool {
   size == 0 or run_file.is_start(start[..size])
 }
 
-fn run(options: Options) {
-  (input, output) = (options.worklist.path(), options.run_file.path())
-  worklist = read_worklist(input)
-  plan = Plan(worklist)
-  warning = report.warning(plan.interruption)
-  file = run_file.encode(plan)
-  comparison = compare(worklist, file) catch e {
+fn check_run_file(worklist: Worklist, file: [u8]) -> Comparison {
+  compare(worklist, file) catch e {
     fail Failure { cause: :mismatch, message: "the run file wasn't saved, because {e}" }
   }
+}
 
-  {
-    if io.is_same_file(input, output) {
-      fail Failure { cause: :bad_operand, message: "the run file would replace the worklist" }
-    }
-
-    if is_shared_with_report(output) {
-      fail Failure {
-        cause: :bad_operand,
-        message: "the run file is standard output, where the report goes",
-      }
-    }
-
-    if not may_replace(output) {
-      fail Failure {
-        cause: :bad_operand,
-        message: "the run file would replace a file that isn't a run file",
-      }
-    }
-
-    io.save(output, file)
-  } catch io.Error(e) {
-    fail Failure { cause: :lost_output, message: "{e}" }
+// Returns the reason that the run file mustn't be saved at `output`, if there is one.
+fn reason_not_to_save(input: Path, output: Path) -> Text? {
+  if io.is_same_file(input, output) { return "the run file would replace the worklist" }
+  if is_shared_with_report(output) {
+    return "the run file is standard output, where the report goes"
   }
 
-  listing = if options.wells { report.by_well(comparison) + "\n" } else { "" }
-  to_pour = report.to_pour(loading.amounts_to_pour(worklist.transfers))
-  io.write_stdout(listing + report.summary(comparison) + to_pour + warning) catch e {
+  if not may_replace(output) {
+    return "the run file would replace a file that isn't a run file"
+  }
+
+  none
+}
+
+fn save_run_file(input: Path, output: Path, file: [u8]) {
+  if reason_not_to_save(input, output) is some(message) {
+    fail Failure { cause: :bad_operand, message }
+  }
+
+  io.save(output, file)
+}
+
+fn print_report(text: Str) {
+  io.write_stdout(text) catch e {
     fail Failure {
       cause: :lost_output,
       message: "the run file was saved, but the report was lost: {e}",
     }
   }
+}
+
+fn run(options: Options) {
+  (input, output) = (options.worklist.path(), options.run_file.path())
+  worklist = read_worklist(input)
+  plan = Plan(worklist)
+  file = run_file.encode(plan)
+  comparison = check_run_file(worklist, file)
+  save_run_file(input, output, file) catch io.Error(e) {
+    fail Failure { cause: :lost_output, message: "{e}" }
+  }
+
+  amounts = loading.amounts_to_pour(worklist.transfers)
+  print_report(report.full_text(comparison, amounts, plan.interruption, options.wells))
 }
 
 fn main() -> u8 {

@@ -10,7 +10,7 @@ fn figures(writer: Str, version: Version) -> List<Text> {
   [writer, "{tally.moves}", "{tally.tips}", "{tally.largest_draw} µl", "{version.byte_count}"]
 }
 
-pub fn summary(comparison: Comparison) -> Text {
+fn summary(comparison: Comparison) -> Text {
   rows: List<List<Text>> = [
     ["writer", "moves", "tips", "largest draw", "bytes"],
     figures("old", comparison.older),
@@ -22,12 +22,12 @@ pub fn summary(comparison: Comparison) -> Text {
     + "Both writers fill {wells.size.with_noun("well", "wells")} in the same way.\n"
 }
 
-pub fn to_pour(amounts: Map<Well, Int>) -> Text {
+fn to_pour(amounts: Map<Well, Int>) -> Text {
   troughs = amounts.keys().sorted_by(trough => (trough.tray, trough.column))
   troughs.map(trough => "Pour at least {amounts[trough]} µl into {trough}.\n").join("")
 }
 
-pub fn warning(interruption: Interruption?) -> Text {
+fn warning(interruption: Interruption?) -> Text {
   Interruption { first_move, final_move, other_moves } = interruption else return ""
   "Warning: last trays are drawn from on moves {first_move} to {final_move}, "
     + "and other trays on {other_moves} of those.\n"
@@ -43,7 +43,7 @@ fn totals(tally: Tally) -> Map<(Well, Well), Int> {
   received
 }
 
-pub fn by_well(comparison: Comparison) -> Text {
+fn by_well(comparison: Comparison) -> Text {
   newer = totals(comparison.newer.tally)
   var rows: List<List<Text>> = [["well", "source", "old µl", "new µl"]]
   for (well, source), microliters in totals(comparison.older.tally) {
@@ -51,4 +51,14 @@ pub fn by_well(comparison: Comparison) -> Text {
   }
 
   unicode.format_table(rows, [:left, :left, :right, :right])
+}
+
+pub fn full_text(
+  comparison: Comparison,
+  amounts_to_pour: Map<Well, Int>,
+  interruption: Interruption?,
+  lists_wells: Bool,
+) -> Text {
+  listing = if lists_wells { by_well(comparison) + "\n" } else { "" }
+  listing + summary(comparison) + to_pour(amounts_to_pour) + warning(interruption)
 }
