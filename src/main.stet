@@ -99,7 +99,7 @@ fn may_replace(path: Path) -> Bool {
   if io.stat(path)?.kind != :file { return true }
   var start = List.filled(run_file.start_size, u8(0))
   size = io.open(path).read_at(0, edit start)
-  size == 0 or run_file.is_start(start[..size])
+  size == 0 or run_file.has_valid_start(start[..size])
 }
 
 fn check_run_file(worklist: Worklist, file: [u8]) -> Comparison {

@@ -3,13 +3,13 @@ import crc
 import ./moves { Move }
 import ./plan { Plan }
 import ./robot {
-  Place, Robot, Trip, after_file, after_start, is_mounted, is_on_a_tray, lowest_tip, one_more_step,
-  place_of, under,
+  Place, Robot, Trip, after_file, after_start, begins_as_a_run, is_mounted, is_on_a_tray,
+  lowest_tip, one_more_step, place_of, under,
 }
 import ./transfer { Tray, Well }
 
-const magic = "PRF1"  // Every run file begins with this.
-pub const start_size = magic.size + 1
+const magic = "PRF1"                   // Every run file begins with this.
+pub const start_size = magic.size + 1  // has_valid_start looks at this many bytes.
 
 table Step   | opcode: u8 {
   end        | 0
@@ -21,8 +21,10 @@ table Step   | opcode: u8 {
 }
 
 // A text could begin with the magic too, so it has to be followed by a step that can come first.
-pub fn is_start(bytes: [u8]) -> Bool {
-  some([opcode]) = bytes.strip_prefix(magic) else return false
+pub fn has_valid_start(bytes: [u8]) -> Bool {
+  claim result == begins_as_a_run(bytes)
+
+  some([opcode, ..]) = bytes.strip_prefix(magic) else return false
   [Step.end, :empty_tray, :take_tips].any(step => step.opcode == opcode)
 }
 

@@ -36,3 +36,10 @@ test "a move into a trough mounts the tips of its rows, and puts the lowest in r
   file = encode(Plan(Worklist.parse("troughs 1\n2:H3 -> 1:T12 7\n2:F3 -> 1:T12 7")))
   expect file[4..file.size - 4] == [2, 0b1010_0000, 3, 2, 0x52, 7, 0, 4, 1, 0x0b, 5, 0]
 }
+
+test has_valid_start {
+  "PRF1"             => false
+  "PRF1\u{2}"        => true
+  "PRF1\u{2} a rest" => true
+  "PRF1\u{3}"        => false
+}
