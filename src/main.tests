@@ -36,6 +36,22 @@ pub fn report_on(lines: Str, options: Str = "") -> Text {
 
 pub fn saved_file() -> List<u8> { read_file_bytes("run") else panic("the run file is there") }
 
+const readme: [u8] = embed "../README.md"
+const demo: [u8] = embed "../demo/samples.txt"
+
+fn is_shown_in_readme(text: Str) -> Bool {
+  readme.contains(text.lines().map(line => if line == "" { "\n" } else { "    {line}\n" }).join(""))
+}
+
+test "README.md shows its first worklist and its report as they are" with scenarios {
+  with_tool(() => {
+    write_file("samples.txt", demo)
+    outcome = run_command("samples.txt samples.run")
+    expect outcome.exit_code == 0 and outcome.stdout.starts_with("writer")
+    expect is_shown_in_readme(demo.utf8_lossy()) and is_shown_in_readme(outcome.stdout)
+  })
+}
+
 test "it saves the new writer's file, and prints the comparison" with scenarios {
   with_tool(() => {
     expect run_command("list run") == CommandResult { stdout: sample_summary }
